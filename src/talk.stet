@@ -1,0 +1,72 @@
+// Who speaks when, what they can say, and what the computer chooses to say. Nothing here knows
+// which gift is the real one.
+import ./gifts { Detail, Person }
+import ./logic { Clues, Line, Remark, is_truthful }
+
+pub type Party = twins | with_cousin
+
+// Lists everyone in the order that they speak.
+pub fn Party.people(self) -> List<Person> {
+  match self {
+    :twins => [:player, :twin]
+    :with_cousin => [:player, :twin, :cousin]
+  }
+}
+
+pub fn Party.speaker_after(self, speaker: Person) -> Person {
+  match speaker {
+    :player => :twin
+    :twin => if self is :with_cousin { :cousin } else { :player }
+    :cousin => :player
+  }
+}
+
+// Lists every remark that this speaker has, whether it's true or not.
+pub fn Party.remarks(self, speaker: Person) -> List<Remark> {
+  claim result.has(:dont_know) and result.has(:know)
+
+  var remarks: List<Remark> = [:dont_know, :know, :knew_you_didnt, :thought_you_might]
+  for other in @people() {
+    if other != speaker { remarks.extend([:doesnt_know(other), :might_know(other)]) }
+  }
+
+  remarks
+}
+
+pub fn rules_something_out(clues: Clues, line: Line) -> Bool {
+  claim result == any gift in clues.possible { logic.contradicts(gift, clues, line) }
+
+  clues.possible.any(gift => not clues.is_true(line.remark, gift.detail(line.speaker)))
+}
+
+// Lists the true remarks that rule out a gift, or all the true ones if none of them does.
+pub fn useful_remarks(party: Party, clues: Clues, speaker: Person, detail: Detail) -> List<Remark> {
+  claim result.size > 0
+  claim every remark in result { is_truthful(clues, remark, detail) }
+  claim every remark in party.remarks(speaker) {
+    if is_truthful(clues, remark, detail) and rules_something_out(clues, Line { speaker, remark }) {
+      result.has(remark)
+    }
+  }
+
+  truths = party.remarks(speaker).filter(remark => clues.is_true(remark, detail))
+  useful = truths.filter(remark => rules_something_out(clues, Line { speaker, remark }))
+  if useful.is_empty() { truths } else { useful }
+}
+
+// The computer would rather state a fact than speculate. It picks the lowest rank that's useful.
+table rank(remark: Remark) -> Int {
+  :know              => 0
+  :knew_you_didnt    => 1
+  :dont_know         => 2
+  :doesnt_know(_)    => 3
+  :thought_you_might => 4
+  :might_know(_)     => 5
+}
+
+// This is all of the twin's mind, and the cousin's. It's given a detail, and never the gift.
+pub fn choose_remark(party: Party, clues: Clues, speaker: Person, detail: Detail) -> Remark {
+  claim is_truthful(clues, result, detail)
+
+  useful_remarks(party, clues, speaker, detail).min_by(rank) else panic("something is always true")
+}
