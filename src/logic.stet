@@ -102,7 +102,7 @@ pub fn Clues.after(self, line: Line) -> Clues {
   Clues {
     possible: @possible.filter(gift => @is_true(line.remark, gift.detail(line.speaker))),
     admission: if line.remark is :dont_know {
-      Admission { speaker: line.speaker, possible: @possible }
+      Admission { speaker: line.speaker, possible: copy @possible }
     } else {
       none
     },

@@ -70,3 +70,20 @@ pub fn choose_remark(party: Party, clues: Clues, speaker: Person, detail: Detail
 
   useful_remarks(party, clues, speaker, detail).min_by(rank) else panic("something is always true")
 }
+
+// Where a conversation stands. In one turn everybody speaks once, and the player goes first.
+pub data Talk { party: Party, clues: Clues, speaker: Person = :player, turns_left: Size }
+
+pub fn Talk.is_over(self) -> Bool { @turns_left == 0 }
+
+pub fn Talk.after(self, remark: Remark) -> Talk {
+  require not @is_over()
+
+  next = @party.speaker_after(@speaker)
+  Talk {
+    party: @party,
+    clues: @clues.after(Line { speaker: @speaker, remark }),
+    speaker: next,
+    turns_left: if next is :player { @turns_left - 1 } else { @turns_left },
+  }
+}

@@ -1,0 +1,122 @@
+// One round: a shelf, the real gift, and the conversation so far. Only this module can see the real
+// gift until the player has named one.
+import ./gifts { Detail, Gift }
+import ./logic { Clues, Line, Remark, contradicts, is_truthful, would_know }
+import ./talk { Party, Talk, choose_remark }
+
+// A line, with what everyone knew when it was spoken.
+pub data Spoken { before: Clues, line: Line }
+
+pub type Round {
+  pub readonly shelf: List<Gift>,
+  pub readonly talk: Talk,
+  pub readonly history: List<Spoken>,
+  secret: Gift,
+}
+  // Nobody has lied.
+  claim every spoken in @history {
+    is_truthful(spoken.before, spoken.line.remark, @secret.detail(spoken.line.speaker))
+  }
+  // A gift is ruled out exactly when it contradicts something that was said.
+  claim every gift: Gift {
+    @talk.clues.possible.has(gift)
+      == (@shelf.has(gift)
+        and every spoken in @history { not contradicts(gift, spoken.before, spoken.line) })
+  }
+  // The real gift is never ruled out.
+  claim @talk.clues.possible.has(@secret)
+
+pub type Refusal = out_of_turn | untrue
+pub type Verdict = deduced | lucky | wrong
+pub data Reveal { verdict: Verdict, named: Gift, gift: Gift }
+
+pub fn Round.new(party: Party, shelf: [Gift], secret: Gift, turns: Size) -> Round {
+  require shelf.has(secret)
+
+  talk = Talk { party, clues: Clues { possible: shelf }, turns_left: turns }
+  Round { shelf, talk, history: [], secret }
+}
+
+pub fn Round.player_detail(self) -> Detail { @secret.detail(:player) }
+
+pub fn Round.is_players_turn(self) -> Bool { not @talk.is_over() and @talk.speaker is :player }
+
+pub fn Round.is_computers_turn(self) -> Bool {
+  not @talk.is_over() and @talk.speaker is not :player
+}
+
+// Returns what everyone knew after the first `count` lines.
+pub fn Round.clues_after(self, count: Size) -> Clues {
+  require count <= @history.size
+
+  if count == @history.size { @talk.clues } else { @history[count].before }
+}
+
+fn Round.record(edit self, remark: Remark) {
+  require not @talk.is_over()
+  proved require is_truthful(@talk.clues, remark, @secret.detail(@talk.speaker))
+
+  @history.push(Spoken { before: @talk.clues, line: Line { speaker: @talk.speaker, remark } })
+  @talk = @talk.after(remark)
+}
+
+pub fn Round.refusal(self, remark: Remark) -> Refusal? {
+  claim (result is none)
+    == (@is_players_turn() and is_truthful(@talk.clues, remark, @player_detail()))
+
+  if not @is_players_turn() { return :out_of_turn }
+  if @talk.clues.is_true(remark, @player_detail()) { none } else { :untrue }
+}
+
+// Speaks the player's line.
+pub fn Round.say(edit self, remark: Remark) {
+  claim fails == ((old self).refusal(remark) is not none)
+  claim if fails { identical(self, old self) }
+
+  if @refusal(remark) is some(reason) { fail reason }
+  @record(remark)
+}
+
+// Lets the twin or the cousin speak.
+pub fn Round.hear_reply(edit self) {
+  require @is_computers_turn()
+
+  @record(choose_remark(@talk.party, @talk.clues, @talk.speaker, @secret.detail(@talk.speaker)))
+}
+
+pub fn Round.name_gift(self, named: Gift) -> Reveal {
+  claim (result.verdict is :wrong) == (named != @secret)
+
+  // Sound reasoning always wins, and nothing else does.
+  claim (result.verdict is :deduced)
+    == (@talk.clues.possible.has(named)
+      and named.has(@player_detail())
+      and would_know(@talk.clues.possible, @player_detail()))
+
+  verdict: Verdict = if named != @secret {
+    :wrong
+  } else if @talk.clues.knows(@player_detail()) {
+    :deduced
+  } else {
+    :lucky
+  }
+
+  Reveal { verdict, named, gift: @secret }
+}
+
+// Swap the real gift for any other that has the speaker's detail, and the reply stays the same.
+pub fn reply_ignores_other_details(take a: Round, take b: Round) -> Bool {
+  require a.talk == b.talk and a.is_computers_turn()
+  require a.secret.detail(a.talk.speaker) == b.secret.detail(b.talk.speaker)
+  claim result
+
+  a.hear_reply()
+  b.hear_reply()
+  a.history.last() == b.history.last()
+}
+
+// Whether a remark is refused says nothing about the real gift but its color.
+pub proof fn refusal_gives_nothing_away(a: Round, b: Round, remark: Remark) {
+  require a.talk == b.talk and a.secret.color == b.secret.color
+  claim a.refusal(remark) == b.refusal(remark)
+}
