@@ -2,7 +2,8 @@
 // gift until the player has named one.
 import ./gifts { Detail, Gift }
 import ./logic { Clues, Line, Remark, contradicts, is_truthful, would_know }
-import ./talk { Party, Talk, choose_remark }
+import ./solver { knowledge_lasts, will_be_learned }
+import ./talk { Party, Talk, choose_remark, useful_remarks }
 
 // A line, with what everyone knew when it was spoken.
 pub data Spoken { before: Clues, line: Line }
@@ -30,11 +31,17 @@ pub type Refusal = out_of_turn | untrue
 pub type Verdict = deduced | lucky | wrong
 pub data Reveal { verdict: Verdict, named: Gift, gift: Gift }
 
-pub fn Round.new(party: Party, shelf: [Gift], secret: Gift, turns: Size) -> Round {
-  require shelf.has(secret)
+pub fn Round.new(opening: Talk, secret: Gift) -> Round {
+  require opening.clues.possible.has(secret)
 
-  talk = Talk { party, clues: Clues { possible: shelf }, turns_left: turns }
-  Round { shelf, talk, history: [], secret }
+  Round { shelf: opening.clues.possible, talk: opening, history: [], secret }
+}
+
+// Useful remarks from here on will get the player to the gift in time.
+pub spec fn Round.is_on_track(self) -> Bool { will_be_learned(@talk, @secret) }
+
+pub fn Round.useful_remarks(self) -> List<Remark> {
+  useful_remarks(@talk.party, @talk.clues, :player, @player_detail())
 }
 
 pub fn Round.player_detail(self) -> Detail { @secret.detail(:player) }
@@ -56,6 +63,7 @@ fn Round.record(edit self, remark: Remark) {
   require not @talk.is_over()
   proved require is_truthful(@talk.clues, remark, @secret.detail(@talk.speaker))
 
+  proof knowledge_lasts(@talk, remark, @secret)
   @history.push(Spoken { before: @talk.clues, line: Line { speaker: @talk.speaker, remark } })
   @talk = @talk.after(remark)
 }
@@ -72,6 +80,7 @@ pub fn Round.refusal(self, remark: Remark) -> Refusal? {
 pub fn Round.say(edit self, remark: Remark) {
   claim fails == ((old self).refusal(remark) is not none)
   claim if fails { identical(self, old self) }
+  claim if (old self).is_on_track() and (old self).useful_remarks().has(remark) { @is_on_track() }
 
   if @refusal(remark) is some(reason) { fail reason }
   @record(remark)
@@ -80,6 +89,7 @@ pub fn Round.say(edit self, remark: Remark) {
 // Lets the twin or the cousin speak.
 pub fn Round.hear_reply(edit self) {
   require @is_computers_turn()
+  claim if (old self).is_on_track() { @is_on_track() }
 
   @record(choose_remark(@talk.party, @talk.clues, @talk.speaker, @secret.detail(@talk.speaker)))
 }
@@ -119,4 +129,12 @@ pub fn reply_ignores_other_details(take a: Round, take b: Round) -> Bool {
 pub proof fn refusal_gives_nothing_away(a: Round, b: Round, remark: Remark) {
   require a.talk == b.talk and a.secret.color == b.secret.color
   claim a.refusal(remark) == b.refusal(remark)
+}
+
+// A player who stays on track has only one gift of their color left at the end, and it wins.
+pub proof fn on_track_wins(round: Round, gift: Gift) {
+  require round.is_on_track() and round.talk.is_over()
+  require round.talk.clues.possible.has(gift) and gift.has(round.player_detail())
+
+  claim round.name_gift(gift).verdict is :deduced
 }

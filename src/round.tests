@@ -2,7 +2,7 @@ import ./gifts { Item }
 import ./samples { cheryl, find, names }
 
 fn start(item: Item, turns: Size = 2) -> Round {
-  Round.new(:twins, cheryl(), find(cheryl(), item), turns)
+  Round.new(Talk.new(:twins, cheryl(), turns), find(cheryl(), item))
 }
 
 test "the right name is luck until the remarks have settled it" {

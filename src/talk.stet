@@ -1,6 +1,6 @@
 // Who speaks when, what they can say, and what the computer chooses to say. Nothing here knows
 // which gift is the real one.
-import ./gifts { Detail, Person }
+import ./gifts { Detail, Gift, Person }
 import ./logic { Clues, Line, Remark, is_truthful }
 
 pub type Party = twins | with_cousin
@@ -73,6 +73,10 @@ pub fn choose_remark(party: Party, clues: Clues, speaker: Person, detail: Detail
 
 // Where a conversation stands. In one turn everybody speaks once, and the player goes first.
 pub data Talk { party: Party, clues: Clues, speaker: Person = :player, turns_left: Size }
+
+pub fn Talk.new(party: Party, shelf: [Gift], turns: Size) -> Talk {
+  Talk { party, clues: Clues { possible: shelf }, turns_left: turns }
+}
 
 pub fn Talk.is_over(self) -> Bool { @turns_left == 0 }
 
