@@ -1,0 +1,73 @@
+// The levels, and how a shelf is dealt for each.
+import random { Rng }
+import ./gifts { Color, Gift, Item, Price, Wrapping }
+import ./round { Round }
+import ./solver { is_solvable }
+import ./talk { Party, Talk }
+
+// In a guided level the game crosses gifts out. In the others the player does.
+pub table Level | title: Str        | party: Party | is_guided: Bool | turns: Size {
+  first_words   | "First words"     | :twins       | true            | 2
+  own_pencil    | "Your own pencil" | :twins       | false           | 3
+  nobody_knows  | "Nobody knows"    | :twins       | false           | 3
+  cousin_visits | "A cousin visits" | :with_cousin | true            | 3
+  three_heads   | "Three heads"     | :with_cousin | false           | 3
+  whole_shop    | "The whole shop"  | :with_cousin | false           | 4
+}
+
+// At least `choices` gifts have the player's color, and none of those is sure to be learned in
+// fewer than `depth` turns.
+data Shape { colors: Size, prices: Size, gifts: Size, choices: Size, depth: Size }
+
+table shape_of(level: Level) -> Shape {
+  :first_words   => Shape { colors: 4, prices: 5, gifts: 9, choices: 2, depth: 1 }
+  :own_pencil    => Shape { colors: 4, prices: 5, gifts: 10, choices: 3, depth: 1 }
+  :nobody_knows  => Shape { colors: 5, prices: 5, gifts: 12, choices: 3, depth: 2 }
+  :cousin_visits => Shape { colors: 4, prices: 4, gifts: 10, choices: 3, depth: 2 }
+  :three_heads   => Shape { colors: 4, prices: 5, gifts: 12, choices: 3, depth: 2 }
+  :whole_shop    => Shape { colors: 5, prices: 5, gifts: 15, choices: 4, depth: 2 }
+}
+
+pub fn Level.number(self) -> Int { Int(self) + 1 }
+
+pub fn Level.next(self) -> Level? { Level.all.get(Int(self) + 1) }
+
+// No two gifts share a name, or both a color and a price. They're listed by color and then by
+// price.
+fn random_shelf(shape: Shape, edit rng: Rng) -> List<Gift> {
+  var places = List<(Color, Price)>()
+  for color in Color.all[..shape.colors] {
+    for price in Price.all[..shape.prices] { places.push((color, price)) }
+  }
+
+  items = rng.sample(Item.all, shape.gifts)
+  var shelf = List<Gift>()
+  for index, (color, price) in rng.sample(places, shape.gifts) {
+    wrapping = Wrapping.all[rng.below(Wrapping.all.size)]
+    shelf.push(Gift { item: items[index], color, price, wrapping })
+  }
+
+  shelf.sorted_by(gift => (Int(gift.color), Int(gift.price)))
+}
+
+// Tries shelves until one suits the level. The real gift is drawn last, so the way that shelves are
+// chosen doesn't favor one gift of the player's color over another.
+pub fn deal(level: Level, edit rng: Rng) -> Round {
+  claim result.talk.turns_left == level.turns and result.is_on_track()
+  claim every gift in result.shelf {
+    if gift.has(result.player_detail()) { solver.will_be_learned(result.talk, gift) }
+  }
+
+  shape = shape_of(level)
+  loop {
+    shelf = random_shelf(shape, edit rng)
+    opening = Talk.new(level.party, shelf, level.turns)
+    hurried = Talk.new(level.party, shelf, shape.depth - 1)
+    choices = opening.clues.candidates(:color(Color.all[rng.below(shape.colors)]))
+    if choices.size >= shape.choices
+        and choices.all(gift => is_solvable(opening, gift))
+        and not choices.any(gift => is_solvable(hurried, gift)) {
+      return Round.new(opening, choices[rng.below(choices.size)])
+    }
+  }
+}
