@@ -21,6 +21,14 @@ pub fn Party.speaker_after(self, speaker: Person) -> Person {
   }
 }
 
+pub fn Party.speaker_before(self, speaker: Person) -> Person {
+  match speaker {
+    :player => if self is :with_cousin { :cousin } else { :twin }
+    :twin => :player
+    :cousin => :twin
+  }
+}
+
 // Lists every remark that this speaker has, whether it's true or not.
 pub fn Party.remarks(self, speaker: Person) -> List<Remark> {
   claim result.has(:dont_know) and result.has(:know)

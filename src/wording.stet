@@ -1,0 +1,62 @@
+// Puts remarks, details and deductions into English.
+import ./gifts { Detail, Gift, Person }
+import ./logic { Line }
+import ./talk { Party }
+
+pub fn names(gifts: [Gift]) -> Text { gifts.map(gift => gift.item.name).join(", ") }
+
+pub fn detail(known: Detail) -> Text {
+  match known {
+    :color(color) => color.name
+    :price(price) => "${price.dollars}"
+    :wrapping(wrapping) => "{wrapping.symbol} {wrapping.name}"
+  }
+}
+
+table subject(person: Person) -> Str {
+  :player => "color"
+  :twin   => "price"
+  :cousin => "wrapping"
+}
+
+// With three people in the room, "you" always means the player.
+fn address(party: Party, person: Person) -> Str {
+  if party is :twins or person is :player { "you" } else { person.title }
+}
+
+pub fn sentence(party: Party, line: Line) -> Text {
+  previous = address(party, party.speaker_before(line.speaker))
+  match line.remark {
+    :dont_know => "I don't know."
+    :know => "I know."
+    :knew_you_didnt => "I knew {previous} didn't know."
+    :thought_you_might => "I thought {previous} might know."
+    :doesnt_know(other) => {
+      name = address(party, other)
+      if name == "you" { "I'm sure you don't know." } else { "I'm sure {name} doesn't know." }
+    }
+    :might_know(other) => "I think {address(party, other)} might know."
+  }
+}
+
+// Says which gifts a line rules out, as a rule that the player can apply to the shelf.
+pub fn reason(line: Line) -> Text {
+  own = subject(line.speaker)
+  match line.remark {
+    :dont_know => "Out goes each gift that was the only one left of its {own}."
+    :know => "A gift stays only if it was the only one left of its {own}."
+    :knew_you_didnt => "Out goes each {own} that lost a gift to the line before."
+    :thought_you_might => "A {own} stays only if it lost a gift to the line before."
+    :doesnt_know(other) =>
+      "Out goes each {own} that had the only gift left of some {subject(other)}."
+    :might_know(other) =>
+      "A {own} stays only if it had the only gift left of some {subject(other)}."
+  }
+}
+
+// Says what someone can deduce, given the gifts that they still have to choose from.
+pub fn belief(candidates: [Gift]) -> Text {
+  last = candidates.last() else panic("the real gift is always a candidate")
+  if candidates.size == 1 { return "it's the {last.item.name}!" }
+  "{names(candidates[..candidates.size - 1])} or {last.item.name}"
+}
