@@ -78,6 +78,10 @@ pub fn Clues.candidates(self, detail: Detail) -> List<Gift> {
 
 pub fn Clues.knows(self, detail: Detail) -> Bool { identifies(@possible, detail) }
 
+pub fn Clues.makes_sense(self, remark: Remark) -> Bool {
+  @admission is not none or remark is not :knew_you_didnt | :thought_you_might
+}
+
 pub fn Clues.is_true(self, remark: Remark, detail: Detail) -> Bool {
   claim result == is_truthful(self, remark, detail)
 

@@ -27,7 +27,7 @@ pub type Round {
   // The real gift is never ruled out.
   claim @talk.clues.possible.has(@secret)
 
-pub type Refusal = out_of_turn | untrue
+pub type Refusal = out_of_turn | nothing_to_answer | untrue
 pub type Verdict = deduced | lucky | wrong
 pub data Reveal { verdict: Verdict, named: Gift, gift: Gift }
 
@@ -59,6 +59,21 @@ pub fn Round.clues_after(self, count: Size) -> Clues {
   if count == @history.size { @talk.clues } else { @history[count].before }
 }
 
+// Returns the number of the line that ruled this gift out, counting from 1.
+pub fn Round.line_against(self, gift: Gift) -> Int? {
+  claim if @shelf.has(gift) { (result is none) == @talk.clues.possible.has(gift) }
+  claim if result is some(number) {
+    1 <= number <= @history.size
+      and contradicts(gift, @history[number - 1].before, @history[number - 1].line)
+  }
+
+  index = try @history.find_where(spoken => {
+    not spoken.before.is_true(spoken.line.remark, gift.detail(spoken.line.speaker))
+  })
+
+  index + 1
+}
+
 fn Round.record(edit self, remark: Remark) {
   require not @talk.is_over()
   proved require is_truthful(@talk.clues, remark, @secret.detail(@talk.speaker))
@@ -73,6 +88,7 @@ pub fn Round.refusal(self, remark: Remark) -> Refusal? {
     == (@is_players_turn() and is_truthful(@talk.clues, remark, @player_detail()))
 
   if not @is_players_turn() { return :out_of_turn }
+  if not @talk.clues.makes_sense(remark) { return :nothing_to_answer }
   if @talk.clues.is_true(remark, @player_detail()) { none } else { :untrue }
 }
 

@@ -1,6 +1,7 @@
 // Puts remarks, details and deductions into English.
 import ./gifts { Detail, Gift, Person }
 import ./logic { Line }
+import ./round { Reveal }
 import ./talk { Party }
 
 pub fn names(gifts: [Gift]) -> Text { gifts.map(gift => gift.item.name).join(", ") }
@@ -59,4 +60,13 @@ pub fn belief(candidates: [Gift]) -> Text {
   last = candidates.last() else panic("the real gift is always a candidate")
   if candidates.size == 1 { return "it's the {last.item.name}!" }
   "{names(candidates[..candidates.size - 1])} or {last.item.name}"
+}
+
+pub fn verdict(ending: Reveal) -> Text {
+  name = ending.gift.item.name
+  match ending.verdict {
+    :deduced => "Yes, it's the {name}!"
+    :lucky => "A lucky guess! It's the {name}, but you couldn't know that yet."
+    :wrong => "No, it isn't the {ending.named.item.name}. It's the {name}."
+  }
 }
