@@ -1,8 +1,11 @@
 // The state of the game, and what the player can do to it. It knows nothing about the screen.
 import random { Rng }
 import ./dealer { Level, deal }
+import ./hint
 import ./logic { Remark }
+import ./pencil { Pencil }
 import ./round { Refusal, Reveal, Round }
+import ./wording
 
 pub type Phase = talking | naming(typed: Text) | revealed(Reveal)
 
@@ -10,6 +13,7 @@ pub data App {
   rng: Rng,
   level: Level,
   round: Round,
+  pencil: Pencil,
   phase: Phase = :talking,
   // An answer to the player's last key.
   notice: Text = "",
@@ -19,7 +23,7 @@ pub fn App.new(level: Level, seed: Int) -> App { start(level, random.new(seed)) 
 
 fn start(level: Level, take rng: Rng) -> App {
   round = deal(level, edit rng)
-  App { rng, level, round }
+  App { rng, level, pencil: Pencil { at: round.shelf[0] }, round }
 }
 
 table explain(refusal: Refusal) -> Str {
@@ -36,6 +40,17 @@ pub fn App.say(edit self, remark: Remark) {
 pub fn App.hear_reply(edit self) {
   @notice.clear()
   @round.hear_reply()
+}
+
+// A hint also corrects the player's pencil marks.
+pub fn App.take_hint(edit self) {
+  claim every gift in @round.shelf {
+    @pencil.crossed.has(gift) == not @round.talk.clues.possible.has(gift)
+  }
+
+  @pencil.crossed = @round.shelf.filter(gift => not @round.talk.clues.possible.has(gift))
+  advice = wording.advice(@level.party, hint.suggest(@round.talk, @round.player_detail()))
+  @notice = if @level.is_guided { advice } else { "Your marks are now up to date. {advice}" }
 }
 
 pub fn App.enter(edit self, take phase: Phase) {

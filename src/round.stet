@@ -74,6 +74,10 @@ pub fn Round.line_against(self, gift: Gift) -> Int? {
   index + 1
 }
 
+pub fn Round.ruled_out_by(self, number: Int) -> List<Gift> {
+  @shelf.filter(gift => @line_against(gift) == number)
+}
+
 fn Round.record(edit self, remark: Remark) {
   require not @talk.is_over()
   proved require is_truthful(@talk.clues, remark, @secret.detail(@talk.speaker))

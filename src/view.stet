@@ -4,6 +4,7 @@ import extra/tui { Run, Style }
 import ./app { App }
 import ./gifts { Gift }
 import ./logic { Line }
+import ./pencil { Direction }
 import ./round { Reveal, Round }
 import ./shelf_view { Mark }
 import ./wording
@@ -11,6 +12,13 @@ import ./wording
 // This pause lets the player see what each line does to the shelf.
 const thinking_time = 1500ms
 const side_width = 35
+
+const arrows: [(tui.Key, Direction); 4] = [
+  (:left, :left),
+  (:right, :right),
+  (:up, :up),
+  (:down, :down),
+]
 
 const bold = Style { bold: true }
 const dim = Style { dim: true }
@@ -55,6 +63,15 @@ fn header(app: App) {
 }
 
 fn mark(app: App, gift: Gift) -> Mark {
+  if not app.level.is_guided {
+    is_out = app.pencil.crossed.has(gift)
+    return Mark {
+      is_out,
+      is_highlighted: gift == app.pencil.at,
+      tag: if is_out { "×" } else { "" },
+    }
+  }
+
   number = app.round.line_against(gift) else return Mark {}
   Mark { is_out: true, tag: "×{number}" }
 }
@@ -70,8 +87,24 @@ fn conversation(app: App) {
         Run { text: line.speaker.title.pad_end(7), style: accent },
         Run { text: wording.sentence(round.talk.party, line) },
       ])
+      if app.level.is_guided { ruled_out(round, index + 1) }
     })
   })
+}
+
+fn ruled_out(round: Round, number: Int) {
+  gone = round.ruled_out_by(number)
+  ui.row(() => {
+    ui.label("× ", style: dim, align: :right, width: :fixed(12))
+    ui.text(if gone.is_empty() { "nothing" } else { wording.names(gone) }, style: dim, width: :fill)
+  })
+}
+
+fn pencil_keys(edit app: App) {
+  if ui.is_pressed(:char(' '), help: "cross out") { app.pencil.toggle() }
+  for (key, direction) in arrows {
+    if ui.is_pressed(key) { app.pencil.move(app.round.shelf, direction) }
+  }
 }
 
 fn remark_menu(edit app: App) {
@@ -97,6 +130,8 @@ fn remark_menu(edit app: App) {
   })
 
   if ui.is_pressed(:enter, help: "name the gift") { app.enter(:naming("")) }
+  if not app.level.is_guided { pencil_keys(edit app) }
+  if ui.is_pressed(:char('h'), help: "hint") { app.take_hint() }
   if app.round.is_computers_turn() and ui.after("reply {app.round.history.size}", thinking_time) {
     app.hear_reply()
   }
@@ -120,6 +155,15 @@ fn result_panel(edit app: App, ending: Reveal) {
 
 fn advice(app: App) {
   if not app.notice.is_empty() { return ui.text(app.notice, style: Style { color: :yellow }) }
+  lines = app.round.history.size
+  if not app.level.is_guided {
+    ui.label("This time the crossing out is up to you: use the arrows and Space.")
+  } else if lines > 0 {
+    ui.label(wording.effect(app.round, lines))
+  } else {
+    ui.label("In this round, gifts are crossed out for you as the talk rules them out.")
+  }
+
   ui.label(prompt(app.round), style: bold)
 }
 

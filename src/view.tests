@@ -79,3 +79,32 @@ test "every gift and every remark fits on 80 by 24, to the last turn" {
   expect game.app.round.shelf.all(gift => screen.contains(gift.item.name))
   expect screen.contains("No turns left") and not screen.contains("…")
 }
+
+test "a guided round crosses gifts out and says why, and the others leave that to the player" {
+  var guided = Game.new(:first_words), unguided = Game.new(:own_pencil)
+  screen = guided.press("1")
+  expect screen.contains("vase ×1") and screen.contains("× vase")
+  expect screen.contains("Line 1: Out goes each gift that was the only one left of its color.")
+  unguided.take_turn()
+  expect not unguided.press("").contains("×")
+}
+
+test "Space crosses out the gift under the pencil, and brings it back" {
+  var game = Game.new(:own_pencil)
+  screen = game.press("\x1b[B ")
+  gift = game.app.pencil.at
+  expect gift.color != game.app.round.shelf[0].color and screen.contains("{gift.item.name} ×")
+  expect not game.press(" ").contains("×")
+}
+
+test "a hint rubs out a wrong mark" {
+  var game = Game.new(:own_pencil)
+  screen = game.press(" h")
+  expect screen.contains("Try saying: I") and not screen.contains("×")
+}
+
+test "a hint says when to name the gift" {
+  var game = Game.new(:first_words)
+  while game.candidates().size > 1 { game.take_turn() }
+  expect game.press("h").contains("Name it!")
+}

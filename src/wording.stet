@@ -1,7 +1,8 @@
 // Puts remarks, details and deductions into English.
 import ./gifts { Detail, Gift, Person }
+import ./hint { Hint }
 import ./logic { Line }
-import ./round { Reveal }
+import ./round { Reveal, Round }
 import ./talk { Party }
 
 pub fn names(gifts: [Gift]) -> Text { gifts.map(gift => gift.item.name).join(", ") }
@@ -41,7 +42,7 @@ pub fn sentence(party: Party, line: Line) -> Text {
 }
 
 // Says which gifts a line rules out, as a rule that the player can apply to the shelf.
-pub fn reason(line: Line) -> Text {
+fn reason(line: Line) -> Text {
   own = subject(line.speaker)
   match line.remark {
     :dont_know => "Out goes each gift that was the only one left of its {own}."
@@ -53,6 +54,16 @@ pub fn reason(line: Line) -> Text {
     :might_know(other) =>
       "A {own} stays only if it had the only gift left of some {subject(other)}."
   }
+}
+
+// Says what the line with this number did to the shelf, and why.
+pub fn effect(round: Round, number: Int) -> Text {
+  gone = round.ruled_out_by(number)
+  if gone.is_empty() {
+    return "Line {number} ruled nothing out. It's true of every gift that was left."
+  }
+
+  "Line {number}: {reason(round.history[number - 1].line)}"
 }
 
 // Says what someone can deduce, given the gifts that they still have to choose from.
@@ -68,5 +79,14 @@ pub fn verdict(ending: Reveal) -> Text {
     :deduced => "Yes, it's the {name}!"
     :lucky => "A lucky guess! It's the {name}, but you couldn't know that yet."
     :wrong => "No, it isn't the {ending.named.item.name}. It's the {name}."
+  }
+}
+
+pub fn advice(party: Party, given: Hint) -> Text {
+  match given {
+    :name_it => "Only one gift of your color is left. Name it!"
+    :guess => "The talk didn't settle it, so you'll have to guess."
+    :listen => "Wait for the answer."
+    :say(remark) => "Try saying: {sentence(party, Line { speaker: :player, remark })}"
   }
 }

@@ -1,0 +1,18 @@
+import ./gifts { Item }
+import ./samples { cheryl, find }
+
+fn moved(from: Item, direction: Direction) -> Item {
+  var pencil = Pencil { at: find(cheryl(), from) }
+  pencil.move(cheryl(), direction)
+  pencil.at.item
+}
+
+test "the pencil skips gaps, but never a row" {
+  expect moved(:atlas, :right) == :banjo and moved(:hat, :left) == :globe
+  expect moved(:apron, :down) == :candle and moved(:hat, :up) == :easel
+}
+
+test "the pencil stops at the edge" {
+  expect moved(:apron, each(Direction.left, Direction.up)) == :apron
+  expect moved(:hat, each(Direction.right, Direction.down)) == :hat
+}
