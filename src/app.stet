@@ -7,7 +7,7 @@ import ./pencil { Pencil }
 import ./round { Refusal, Reveal, Round }
 import ./wording
 
-pub type Phase = talking | naming(typed: Text) | revealed(Reveal)
+pub type Phase = talking | naming(typed: Text) | replay(ending: Reveal, lines_shown: Size)
 
 pub data App {
   rng: Rng,
@@ -66,12 +66,23 @@ pub fn App.name_gift(edit self, typed: Str) {
     return
   }
 
-  @enter(:revealed(@round.name_gift(named)))
+  @enter(:replay(@round.name_gift(named), 0))
 }
+
+// The replay shows the round as it stood after its first few lines.
+pub fn App.lines_shown(self) -> Size {
+  if @phase is :replay(_, count) { count } else { @round.history.size }
+}
+
+pub fn App.step_replay(edit self, lines: Int) {
+  if edit @phase is :replay(_, count) { count = (count + lines).clamp(0, @round.history.size) }
+}
+
+pub fn App.shows_deductions(self) -> Bool { @level.is_guided or @phase is :replay(_, _) }
 
 // Only a deduction leads on to the next level. Otherwise this one is dealt again.
 pub fn App.move_on(edit self) {
-  :revealed(ending) = @phase else return
+  :replay(ending, _) = @phase else return
   level = if ending.verdict is :deduced { @level.next() else :first_words } else { @level }
   self = start(level, @rng)
 }

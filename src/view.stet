@@ -34,7 +34,7 @@ pub fn show(edit app: App) {
       match app.phase {
         :talking => remark_menu(edit app)
         :naming(_) => name_input(edit app)
-        :revealed(ending) => result_panel(edit app, ending)
+        :replay(ending, _) => replay_panel(edit app, ending)
       }
     })
 
@@ -52,6 +52,11 @@ fn header(app: App) {
     ui.label("Round {app.level.number()}: {app.level.title}")
   })
 
+  if app.phase is :replay(ending, _) {
+    style = Style { color: if ending.verdict is :deduced { :green } else { :yellow }, bold: true }
+    return ui.label(" {wording.verdict(ending)}", style: style)
+  }
+
   cousin = if app.level.party is :with_cousin { " Cousin knows its wrapping ●▲■♥" } else { "" }
   ui.styled_text(
     [
@@ -63,7 +68,7 @@ fn header(app: App) {
 }
 
 fn mark(app: App, gift: Gift) -> Mark {
-  if not app.level.is_guided {
+  if not app.shows_deductions() {
     is_out = app.pencil.crossed.has(gift)
     return Mark {
       is_out,
@@ -72,22 +77,25 @@ fn mark(app: App, gift: Gift) -> Mark {
     }
   }
 
-  number = app.round.line_against(gift) else return Mark {}
-  Mark { is_out: true, tag: "×{number}" }
+  if app.round.line_against(gift) is some(number) and number <= app.lines_shown() {
+    return Mark { is_out: true, is_highlighted: number == app.lines_shown(), tag: "×{number}" }
+  }
+
+  Mark { tag: if app.phase is :replay(ending, _) and gift == ending.gift { "✓" } else { "" } }
 }
 
 fn conversation(app: App) {
   round = app.round
   ui.panel("The conversation", width: :fill, () => {
-    if round.history.is_empty() { return ui.label(" You speak first.", style: dim) }
-    ui.scroll_list("lines", round.history.size, follows_end: true, takes_focus: false, index => {
+    if app.lines_shown() == 0 { return ui.label(" Nobody has spoken yet.", style: dim) }
+    ui.scroll_list("lines", app.lines_shown(), follows_end: true, takes_focus: false, index => {
       line = round.history[index].line
       ui.styled_text([
         Run { text: "{index + 1} ".pad_start(3), style: dim },
         Run { text: line.speaker.title.pad_end(7), style: accent },
         Run { text: wording.sentence(round.talk.party, line) },
       ])
-      if app.level.is_guided { ruled_out(round, index + 1) }
+      if app.shows_deductions() { ruled_out(round, index + 1) }
     })
   })
 }
@@ -140,7 +148,8 @@ fn remark_menu(edit app: App) {
 fn name_input(edit app: App) {
   ui.panel("Name the gift", width: :fixed(side_width), gap: 1, padding: (1, 0), () => {
     ui.text("You get one try. Type its name and press Enter.")
-    if edit app.phase is :naming(typed) and ui.text_input("name", edit typed) {
+    if edit app.phase is :naming(typed)
+        and ui.text_input("name", edit typed, placeholder: "its name") {
       app.name_gift(copy typed)
     }
   })
@@ -148,27 +157,62 @@ fn name_input(edit app: App) {
   if ui.is_pressed(:escape, help: "go back") { app.enter(:talking) }
 }
 
-fn result_panel(edit app: App, ending: Reveal) {
-  ui.panel("Result", width: :fixed(side_width), () => ui.text(wording.verdict(ending)))
-  if ui.is_pressed(:enter, help: "go on") { app.move_on() }
+fn replay_panel(edit app: App, ending: Reveal) {
+  lines = app.lines_shown()
+  moment = if lines == 0 {
+    "at the start"
+  } else {
+    "after line {lines} of {app.round.history.size}"
+  }
+
+  ui.panel("Replay: {moment}", width: :fixed(side_width), padding: (1, 0), () => {
+    ui.scroll("beliefs", () => beliefs(app.round, lines, ending.gift))
+  })
+
+  if ui.is_pressed(:left, help: "back") { app.step_replay(-1) }
+  if ui.is_pressed(:right, help: "forward") { app.step_replay(1) }
+  next = if ending.verdict is :deduced { "go on" } else { "try a new shelf" }
+  if ui.is_pressed(:enter, help: next) { app.move_on() }
+}
+
+fn beliefs(round: Round, lines: Size, gift: Gift) {
+  clues = round.clues_after(lines)
+  for person in round.talk.party.people() {
+    detail = gift.detail(person)
+    ui.styled_text([
+      Run { text: person.title, style: accent },
+      Run { text: ", knowing {wording.detail(detail)}:", style: dim },
+    ])
+    ui.text(wording.belief(clues.candidates(detail)), style: Style { bold: clues.knows(detail) })
+  }
 }
 
 fn advice(app: App) {
   if not app.notice.is_empty() { return ui.text(app.notice, style: Style { color: :yellow }) }
-  lines = app.round.history.size
-  if not app.level.is_guided {
-    ui.label("This time the crossing out is up to you: use the arrows and Space.")
-  } else if lines > 0 {
-    ui.label(wording.effect(app.round, lines))
-  } else {
-    ui.label("In this round, gifts are crossed out for you as the talk rules them out.")
-  }
-
-  ui.label(prompt(app.round), style: bold)
+  ui.label(commentary(app))
+  ui.label(prompt(app), style: bold)
 }
 
-fn prompt(round: Round) -> Text {
-  if round.talk.is_over() { return "The shop is closing. It's time to name the gift." }
-  if round.is_computers_turn() { return "{round.talk.speaker.title} is thinking…" }
-  "Press a number to say something true, or name the gift if you know it."
+fn commentary(app: App) -> Text {
+  if not app.shows_deductions() {
+    return "This time the crossing out is up to you: use the arrows and Space."
+  }
+
+  if app.lines_shown() > 0 { return wording.effect(app.round, app.lines_shown()) }
+  if app.phase is :replay(_, _) {
+    return "Here is what everyone could deduce, one line at a time."
+  }
+
+  "In this round, gifts are crossed out for you as the talk rules them out."
+}
+
+fn prompt(app: App) -> Text {
+  talk = app.round.talk
+  match app.phase {
+    :replay(_, _) => "Step through the replay with ← and →."
+    :naming(_) => "Which gift is it?"
+    :talking if talk.is_over() => "The shop is closing. Press Enter to name the gift."
+    :talking if app.round.is_computers_turn() => "{talk.speaker.title} is thinking…"
+    :talking => "Press a number to say something true, or Enter if you can name the gift."
+  }
 }

@@ -1,6 +1,9 @@
 // A Session runs the view with no terminal.
 import ./dealer { Level }
 
+const left = "\x1b[D"
+const right = "\x1b[C"
+
 type Game { app: App, session: ui.Session }
 
 fn Game.new(level: Level, seed: Int = 1) -> Game {
@@ -32,6 +35,13 @@ fn Game.candidates(self) -> List<Gift> {
 fn Game.win(edit self) -> Text {
   while @candidates().size > 1 { @take_turn() }
   @press("\r{@candidates()[0].item.name}\r")
+}
+
+// Returns the words in the panel on the right, without its line breaks.
+fn side_panel(screen: Str) -> Text {
+  screen.lines()
+    .filter_map(row => row.split_text("│").get(3).map(cell => "{cell.trim()}"))
+    .join(" ")
 }
 
 test "the twin answers after a pause, and can't be interrupted" {
@@ -107,4 +117,35 @@ test "a hint says when to name the gift" {
   var game = Game.new(:first_words)
   while game.candidates().size > 1 { game.take_turn() }
   expect game.press("h").contains("Name it!")
+}
+
+test "the replay shows what each person could deduce after each line" {
+  var game = Game.new(each(Level.all))
+  var screen = game.win()
+  :replay(ending, _) = game.app.phase else panic("there's no replay")
+  expect screen.contains("at the start") and not screen.contains("×")
+  round = copy game.app.round
+  for lines in 0..=round.history.size {
+    clues = round.clues_after(lines)
+    for gift in round.shelf {
+      expect screen.contains("{gift.item.name} ×") == not clues.possible.has(gift)
+    }
+
+    for person in game.app.level.party.people() {
+      detail = ending.gift.detail(person)
+      belief = wording.belief(clues.candidates(detail))
+      expect side_panel(screen)
+        .contains("{person.title}, knowing {wording.detail(detail)}: {belief}")
+    }
+
+    screen = game.press(right)
+  }
+}
+
+test "the replay stops at both ends" {
+  var game = Game.new(:first_words)
+  _ = game.win()
+  lines = game.app.round.history.size
+  expect game.press(right.repeat(20)).contains("after line {lines} of {lines}")
+  expect game.press(left.repeat(20)).contains("at the start")
 }
