@@ -1,13 +1,22 @@
 // The state of the game, and what the player can do to it. It knows nothing about the screen.
 import random { Rng }
 import ./dealer { Level, deal }
+import ./gifts { Gift }
 import ./hint
 import ./logic { Remark }
 import ./pencil { Pencil }
 import ./round { Refusal, Reveal, Round }
 import ./wording
 
-pub type Phase = talking | naming(typed: Text) | replay(ending: Reveal, lines_shown: Size)
+pub const max_stars = 3
+
+pub data Score { level: Level, gift: Gift, stars: Size }
+
+pub type Phase =
+  | talking
+  | naming(typed: Text)
+  | replay(ending: Reveal, lines_shown: Size)
+  | finished
 
 pub data App {
   rng: Rng,
@@ -17,13 +26,25 @@ pub data App {
   phase: Phase = :talking,
   // An answer to the player's last key.
   notice: Text = "",
+  took_hint: Bool = false,
+  tried_untruth: Bool = false,
+  scores: List<Score>,
+  is_reading_rules: Bool = false,
 }
 
-pub fn App.new(level: Level, seed: Int) -> App { start(level, random.new(seed)) }
+pub fn App.new(level: Level, seed: Int) -> App {
+  App { ..start(level, random.new(seed), []), is_reading_rules: true }
+}
 
-fn start(level: Level, take rng: Rng) -> App {
+fn start(level: Level, take rng: Rng, take scores: List<Score>) -> App {
   round = deal(level, edit rng)
-  App { rng, level, pencil: Pencil { at: round.shelf[0] }, round }
+  App { rng, level, pencil: Pencil { at: round.shelf[0] }, round, scores }
+}
+
+// Returns what this round is still worth.
+pub fn App.stars(self) -> Size {
+  if @phase is :replay(ending, _) and ending.verdict is not :deduced { return 0 }
+  max_stars - [@took_hint, @tried_untruth].count(slip => slip)
 }
 
 table explain(refusal: Refusal) -> Str {
@@ -34,7 +55,10 @@ table explain(refusal: Refusal) -> Str {
 
 pub fn App.say(edit self, remark: Remark) {
   @notice.clear()
-  @round.say(remark) catch refusal { @notice = explain(refusal) }
+  @round.say(remark) catch refusal {
+    @notice = explain(refusal)
+    if refusal is :untrue { @tried_untruth = true }
+  }
 }
 
 pub fn App.hear_reply(edit self) {
@@ -48,6 +72,7 @@ pub fn App.take_hint(edit self) {
     @pencil.crossed.has(gift) == not @round.talk.clues.possible.has(gift)
   }
 
+  @took_hint = true
   @pencil.crossed = @round.shelf.filter(gift => not @round.talk.clues.possible.has(gift))
   advice = wording.advice(@level.party, hint.suggest(@round.talk, @round.player_detail()))
   @notice = if @level.is_guided { advice } else { "Your marks are now up to date. {advice}" }
@@ -83,6 +108,16 @@ pub fn App.shows_deductions(self) -> Bool { @level.is_guided or @phase is :repla
 // Only a deduction leads on to the next level. Otherwise this one is dealt again.
 pub fn App.move_on(edit self) {
   :replay(ending, _) = @phase else return
-  level = if ending.verdict is :deduced { @level.next() else :first_words } else { @level }
-  self = start(level, @rng)
+  if ending.verdict is not :deduced {
+    self = start(@level, @rng, @scores)
+    return
+  }
+
+  @scores.push(Score { level: @level, gift: ending.gift, stars: @stars() })
+  match @level.next() {
+    some(level) => self = start(level, @rng, @scores)
+    none => @enter(:finished)
+  }
 }
+
+pub fn App.play_again(edit self) { self = start(:first_words, @rng, []) }

@@ -4,6 +4,7 @@ import extra/tui { Run, Style }
 import ./app { App }
 import ./gifts { Gift }
 import ./logic { Line }
+import ./pages
 import ./pencil { Direction }
 import ./round { Reveal, Round }
 import ./shelf_view { Mark }
@@ -26,23 +27,48 @@ const accent = Style { color: :cyan, bold: true }
 
 // This runs again after every key or timer, so it changes the state only inside handlers.
 pub fn show(edit app: App) {
+  if app.is_reading_rules {
+    pages.rules()
+    if ui.is_pressed(:enter, help: "play") or ui.is_pressed(:escape) {
+      app.is_reading_rules = false
+    }
+  } else {
+    match app.phase {
+      :talking => round_screen(edit app, (edit state) => remark_menu(edit state))
+      :naming(_) => round_screen(edit app, (edit state) => name_input(edit state))
+      :replay(ending, _) => {
+        round_screen(edit app, (edit state) => replay_panel(state, ending))
+        replay_keys(edit app, ending)
+      }
+      :finished => {
+        pages.finale(app.scores)
+        if ui.is_pressed(:char('n'), help: "new game") { app.play_again() }
+      }
+    }
+  }
+
+  if app.phase is not :naming(_) {
+    if not app.is_reading_rules and ui.is_pressed(:char('?'), help: "rules") {
+      app.is_reading_rules = true
+    }
+
+    if ui.is_pressed(:char('q'), help: "quit") { ui.quit() }
+  }
+
+  ui.row(padding: (1, 0), () => ui.key_help())
+}
+
+fn round_screen(edit app: App, side_panel: fn(edit App)) {
   ui.with_size((_, rows) => {
     header(app)
     shelf_view.show(app.round, if rows >= 32 { 1 } else { 0 }, gift => mark(app, gift))
     ui.row(height: :fill, () => {
       conversation(app)
-      match app.phase {
-        :talking => remark_menu(edit app)
-        :naming(_) => name_input(edit app)
-        :replay(ending, _) => replay_panel(edit app, ending)
-      }
+      side_panel(edit app)
     })
 
     ui.column(height: :fixed(2), padding: (1, 0), () => advice(app))
   })
-
-  if app.phase is not :naming(_) and ui.is_pressed(:char('q'), help: "quit") { ui.quit() }
-  ui.row(padding: (1, 0), () => ui.key_help())
 }
 
 fn header(app: App) {
@@ -50,6 +76,7 @@ fn header(app: App) {
     ui.label("What Does Your Twin Know", style: accent)
     ui.spacer()
     ui.label("Round {app.level.number()}: {app.level.title}")
+    ui.label(pages.stars(app.stars()), style: Style { color: :yellow })
   })
 
   if app.phase is :replay(ending, _) {
@@ -157,7 +184,7 @@ fn name_input(edit app: App) {
   if ui.is_pressed(:escape, help: "go back") { app.enter(:talking) }
 }
 
-fn replay_panel(edit app: App, ending: Reveal) {
+fn replay_panel(app: App, ending: Reveal) {
   lines = app.lines_shown()
   moment = if lines == 0 {
     "at the start"
@@ -166,9 +193,14 @@ fn replay_panel(edit app: App, ending: Reveal) {
   }
 
   ui.panel("Replay: {moment}", width: :fixed(side_width), padding: (1, 0), () => {
-    ui.scroll("beliefs", () => beliefs(app.round, lines, ending.gift))
+    // With the focus, this would take Page Up and Page Down from the conversation.
+    ui.scroll("beliefs", takes_focus: false, () => beliefs(app.round, lines, ending.gift))
   })
+}
 
+fn replay_keys(edit app: App, ending: Reveal) {
+  if ui.is_pressed(:up) { ui.scroll_by("beliefs", -1) }
+  if ui.is_pressed(:down) { ui.scroll_by("beliefs", 1) }
   if ui.is_pressed(:left, help: "back") { app.step_replay(-1) }
   if ui.is_pressed(:right, help: "forward") { app.step_replay(1) }
   next = if ending.verdict is :deduced { "go on" } else { "try a new shelf" }
@@ -211,6 +243,7 @@ fn prompt(app: App) -> Text {
   match app.phase {
     :replay(_, _) => "Step through the replay with ← and →."
     :naming(_) => "Which gift is it?"
+    :finished => panic("the finale has no prompt")
     :talking if talk.is_over() => "The shop is closing. Press Enter to name the gift."
     :talking if app.round.is_computers_turn() => "{talk.speaker.title} is thinking…"
     :talking => "Press a number to say something true, or Enter if you can name the gift."

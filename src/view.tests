@@ -2,12 +2,15 @@
 import ./dealer { Level }
 
 const left = "\x1b[D"
+const page_up = "\x1b[5~"
 const right = "\x1b[C"
 
 type Game { app: App, session: ui.Session }
 
 fn Game.new(level: Level, seed: Int = 1) -> Game {
-  Game { app: App.new(level, seed), session: ui.Session.new((80, 24)) }
+  var game = Game { app: App.new(level, seed), session: ui.Session.new((80, 24)) }
+  _ = game.press("\r")  // This closes the rules.
+  game
 }
 
 // Returns the text on the screen after these keys are typed.
@@ -38,7 +41,7 @@ fn Game.win(edit self) -> Text {
 }
 
 // Returns the words in the panel on the right, without its line breaks.
-fn side_panel(screen: Str) -> Text {
+fn side_text(screen: Str) -> Text {
   screen.lines()
     .filter_map(row => row.split_text("│").get(3).map(cell => "{cell.trim()}"))
     .join(" ")
@@ -134,7 +137,7 @@ test "the replay shows what each person could deduce after each line" {
     for person in game.app.level.party.people() {
       detail = ending.gift.detail(person)
       belief = wording.belief(clues.candidates(detail))
-      expect side_panel(screen)
+      expect side_text(screen)
         .contains("{person.title}, knowing {wording.detail(detail)}: {belief}")
     }
 
@@ -148,4 +151,54 @@ test "the replay stops at both ends" {
   lines = game.app.round.history.size
   expect game.press(right.repeat(20)).contains("after line {lines} of {lines}")
   expect game.press(left.repeat(20)).contains("at the start")
+}
+
+test "the rules hold up the conversation until they're closed" {
+  var game = Game.new(:first_words)
+  screen = game.press("1?")
+  expect screen.contains("How to play") and screen.contains("read this again")
+  game.session.advance(1m)
+  expect game.press("\x1b").contains("Twin is thinking")
+}
+
+test "hints cost one star, untruths another, and a guess all of them" {
+  var game = Game.new(:first_words)
+  expect game.press("3").contains("★★★")
+  expect game.press("hh").contains("★★☆")
+  expect game.press("22").contains("★☆☆")
+  expect game.press("\r{game.candidates()[0].item.name}\r").contains("☆☆☆")
+  expect game.press("\r").contains("★★★")
+}
+
+test "six deductions finish the game" {
+  var game = Game.new(:first_words)
+  _ = game.press("h")
+  for _ in Level.all {
+    _ = game.win()
+    _ = game.press("\r")
+  }
+
+  expect game.press("").contains("You earned 17 of 18 stars.")
+  expect game.press("n").contains("Round 1") and game.app.scores.is_empty()
+}
+
+test "Page Up brings back the first line of a long conversation" {
+  var game = Game.new(:whole_shop)
+  while not game.app.round.talk.is_over() { game.take_turn() }
+  to_replay_end = "\r{game.candidates()[0].item.name}\r{right.repeat(12)}"
+  expect not game.press(each("", "\r", to_replay_end)).contains(" 1 You")
+  expect game.press(page_up.repeat(5)).contains(" 1 You")
+}
+
+test "any keys can be pressed on a screen of any size" (choices: [u8; 30], columns: u8, rows: u8) {
+  set_time_limit(120s)
+  var game = Game.new(:three_heads, Int(choices[0]))
+  game.session.resize((Int(columns), Int(rows)))
+  for choice in choices {
+    events = game.session.active_events().filter(event => event is not :key(:char('q'), _))
+    game.session.send_event(events[choice % events.size])
+    game.session.advance(1s)
+    _ = game.press("")
+    expect game.app.lines_shown() <= game.app.round.history.size
+  }
 }

@@ -29,6 +29,8 @@ fn main() {
   :started(child) = exec.start(program, options) else panic("it didn't start")
   terminal = Exec.stream(child, :input) else panic("it has no terminal")
   var screen = tui.Pane.new(80, 24, 0)
+  wait_for(terminal, edit screen, "How to play")
+  terminal.add("\r".bytes)
   wait_for(terminal, edit screen, "Turn 1 of 2")
   terminal.add("1".bytes)
   wait_for(terminal, edit screen, "Turn 2 of 2")

@@ -1,0 +1,68 @@
+// The two screens that are only read: the rules, and the final score.
+import extra/term_ui as ui
+import extra/tui { Style }
+import ./app { Score, max_stars }
+
+const heading = Style { color: :cyan, bold: true }
+
+const story = "One gift on the shop's shelf is for you. You've been told its color, and your twin "
+  + "its price. Neither of you may say what you were told, but you can talk about what you know, "
+  + "and nobody ever lies."
+
+const example = """
+           $5     $10    $15     You know it's red: the kite or the mug.
+  red      kite   mug            Twin: "I don't know."
+  blue            hat    vase    At $5, Twin would know. So it's the mug!
+  """
+
+const goal = "Pick remarks that rule gifts out, since your twin is listening too. If you do that "
+  + "whenever you can, you'll know the gift in time. A round is worth three stars, less one for "
+  + "taking hints, and one for trying to say something untrue. A lucky guess doesn't count."
+
+const keys = """
+  1 to 8  say something      arrows, Space  cross gifts out
+  Enter   name the gift      PgUp, PgDn     scroll the conversation
+  h       take a hint        ?              read this again
+  """
+
+pub fn stars(count: Size) -> Text { "★".repeat(count) + "☆".repeat(max_stars - count) }
+
+fn page(title: Str, content: fn()) {
+  ui.panel("What Does Your Twin Know", height: :fill, padding: (2, 1), () => {
+    ui.scroll(title, () => ui.column(gap: 1, () => {
+      ui.label(title, style: heading)
+      content()
+    }))
+  })
+}
+
+fn figure(text: Str, style: Style) {
+  ui.column(() => {
+    for line in text.lines() { ui.label(line, style: style) }
+  })
+}
+
+pub fn rules() {
+  page("How to play", () => {
+    ui.text(story)
+    figure(example, Style { color: :yellow })
+    ui.text(goal)
+    figure(keys, Style { color: :cyan })
+  })
+}
+
+pub fn finale(scores: [Score]) {
+  page("Every gift is unwrapped, and nobody gave a detail away!", () => {
+    ui.column(() => {
+      for score in scores {
+        ui.row(gap: 2, () => {
+          ui.label(stars(score.stars), style: Style { color: :yellow })
+          ui.label("Round {score.level.number()}: {score.level.title}", width: :fixed(26))
+          ui.label("the {score.gift.color.name} {score.gift.item.name}")
+        })
+      }
+    })
+
+    ui.label("You earned {scores.sum(score => score.stars)} of {scores.size * max_stars} stars.")
+  })
+}
