@@ -14,6 +14,11 @@ pub type Round {
   pub readonly history: List<Spoken>,
   secret: Gift,
 }
+  // Each line was judged against the shelf and the lines before it, and the replay shows the same.
+  claim clues_at(@history, @talk, 0).possible == @shelf
+  claim every index, spoken in @history {
+    clues_at(@history, @talk, index + 1) == spoken.before.after(spoken.line)
+  }
   // Nobody has lied.
   claim every spoken in @history {
     is_truthful(spoken.before, spoken.line.remark, @secret.detail(spoken.line.speaker))
@@ -26,6 +31,10 @@ pub type Round {
   }
   // The real gift is never ruled out.
   claim @talk.clues.possible.has(@secret)
+
+spec fn clues_at(history: [Spoken], talk: Talk, count: Int) -> Clues {
+  history.get(count)?.before else talk.clues
+}
 
 pub type Refusal = out_of_turn | nothing_to_answer | untrue
 pub type Verdict = deduced | lucky | wrong
@@ -55,6 +64,7 @@ pub fn Round.is_computers_turn(self) -> Bool {
 // Returns what everyone knew after the first `count` lines.
 pub fn Round.clues_after(self, count: Size) -> Clues {
   require count <= @history.size
+  claim result == clues_at(@history, @talk, count)
 
   if count == @history.size { @talk.clues } else { @history[count].before }
 }

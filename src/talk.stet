@@ -29,6 +29,13 @@ pub fn Party.speaker_before(self, speaker: Person) -> Person {
   }
 }
 
+// So the "you" in "I knew you didn't know" is whoever spoke last.
+pub proof fn turns_go_in_order(party: Party, speaker: Person) {
+  require party.people().has(speaker)
+
+  claim party.speaker_before(party.speaker_after(speaker)) == speaker
+}
+
 // Lists every remark that this speaker has, whether it's true or not.
 pub fn Party.remarks(self, speaker: Person) -> List<Remark> {
   claim result.has(:dont_know) and result.has(:know)
@@ -54,6 +61,12 @@ pub fn useful_remarks(party: Party, clues: Clues, speaker: Person, detail: Detai
   claim every remark in party.remarks(speaker) {
     if is_truthful(clues, remark, detail) and rules_something_out(clues, Line { speaker, remark }) {
       result.has(remark)
+    }
+  }
+
+  claim every remark in party.remarks(speaker) {
+    if is_truthful(clues, remark, detail) and not result.has(remark) {
+      every better in result { rules_something_out(clues, Line { speaker, remark: better }) }
     }
   }
 
