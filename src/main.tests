@@ -36,3 +36,19 @@ test "it says so if there's no terminal" {
   Terminal.attached = false
   expect main() == 1 and Log.lines.any(line => line.contains("can't use the terminal"))
 }
+
+test "--round and --seed choose the first shelf" {
+  run_as_written()
+  Env.arguments = ["--round", "6", "--seed", "1"]
+  Stdin.after(1s, "\r")
+  Stdin.after(2s, "\rrobot\r")
+  Stdin.after(3s, "q")
+  expect main() == 0
+  expect Stdout.out.contains("Round 6") and Stdout.out.contains("A lucky guess! It's the robot")
+}
+
+test "a round that doesn't exist is refused" {
+  run_as_written()
+  Env.arguments = ["--round", each("0", "7")]
+  expect main() == 2 and Log.lines.any(line => line.contains("from 1 to {Level.all.size}"))
+}
