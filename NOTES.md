@@ -15,3 +15,17 @@
 4. The real gift is never crossed out, so if I reason correctly I name the right one.
 5. Every shelf that I'm dealt can be solved within the turn limit, whichever gift of my color it is.
 6. The game doesn't give the gift away. A hint or a refusal tells me only what I could have deduced.
+
+## Other rules
+- In one turn everybody speaks once: you, then the twin, then the cousin. Round 1 has two turns,
+  round 6 has four, and the others have three.
+- You can name the gift at any time, even after the last turn. A name that isn't on the shelf costs
+  nothing, and capitals don't matter.
+- A wrong name or a lucky guess deals the same round again, on a new shelf.
+- An untrue remark is refused, and doesn't use up the turn.
+- A round is worth three stars. Any number of hints costs one, and any number of untrue remarks
+  another. Nothing is saved between runs.
+- A hint suggests what to do, and replaces your pencil marks with the right ones.
+- Listeners learn only from what a remark says, and not from the speaker's choice of that remark.
+- The twin and the cousin make a remark that rules out a gift whenever they can.
+- At least two gifts have your color, and no two gifts share both a color and a price.
