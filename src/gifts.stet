@@ -68,3 +68,10 @@ pub fn Gift.has(self, detail: Detail) -> Bool {
     :wrapping(wrapping) => @wrapping == wrapping
   }
 }
+
+// Both the code and its claims use `detail` and `has`, so a slip in either would hide in both.
+pub proof fn each_person_knows_one_detail(real: Gift, other: Gift) {
+  claim other.has(real.detail(:player)) == (other.color == real.color)
+  claim other.has(real.detail(:twin)) == (other.price == real.price)
+  claim other.has(real.detail(:cousin)) == (other.wrapping == real.wrapping)
+}

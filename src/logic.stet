@@ -33,7 +33,7 @@ pub spec fn would_know(possible: [Gift], detail: Detail) -> Bool {
   }
 }
 
-spec fn would_be_sure(possible: [Gift], detail: Detail, other: Person) -> Bool {
+pub spec fn would_be_sure(possible: [Gift], detail: Detail, other: Person) -> Bool {
   every gift in possible {
     if gift.has(detail) { not would_know(possible, gift.detail(other)) }
   }
@@ -101,6 +101,12 @@ pub fn Clues.is_true(self, remark: Remark, detail: Detail) -> Bool {
 pub fn Clues.after(self, line: Line) -> Clues {
   claim every gift: Gift {
     result.possible.has(gift) == (@possible.has(gift) and not contradicts(gift, self, line))
+  }
+
+  // "I knew you didn't know" is judged by the admission: who made it, and what was possible then.
+  claim (result.admission is not none) == (line.remark is :dont_know)
+  claim if result.admission is some(said) {
+    said.speaker == line.speaker and said.possible == @possible
   }
 
   Clues {

@@ -1,7 +1,7 @@
 // One round: a shelf, the real gift, and the conversation so far. Only this module can see the real
 // gift until the player has named one.
 import ./gifts { Detail, Gift }
-import ./logic { Clues, Line, Remark, contradicts, is_truthful, would_know }
+import ./logic { Clues, Line, Remark, contradicts, is_truthful, would_be_sure, would_know }
 import ./solver { knowledge_lasts, will_be_learned }
 import ./talk { Party, Talk, choose_remark, useful_remarks }
 
@@ -16,6 +16,7 @@ pub type Round {
 }
   // Each line was judged against the shelf and the lines before it, and the replay shows the same.
   claim clues_at(@history, @talk, 0).possible == @shelf
+  claim clues_at(@history, @talk, 0).admission is none
   claim every index, spoken in @history {
     clues_at(@history, @talk, index + 1) == spoken.before.after(spoken.line)
   }
@@ -42,6 +43,7 @@ pub data Reveal { verdict: Verdict, named: Gift, gift: Gift }
 
 pub fn Round.new(opening: Talk, secret: Gift) -> Round {
   require opening.clues.possible.has(secret)
+  require opening.clues.admission is none
 
   Round { shelf: opening.clues.possible, talk: opening, history: [], secret }
 }
@@ -142,6 +144,22 @@ pub fn Round.name_gift(self, named: Gift) -> Reveal {
   }
 
   Reveal { verdict, named, gift: @secret }
+}
+
+// "I knew you didn't know" and "I thought you might know" come only after an "I don't know", and
+// are true of the person who said that, at the moment before they did. This goes by the transcript,
+// and not by the admission that the clues keep.
+pub proof fn answers_are_true_of_the_line_before(round: Round, index: Size) {
+  require index < round.history.size
+  require round.history[index].line.remark is :knew_you_didnt | :thought_you_might
+
+  claim index > 0 and round.history[index - 1].line.remark is :dont_know
+  claim if round.history.get(index - 1) is some(earlier) {
+    answer = round.history[index].line
+    detail = round.secret.detail(answer.speaker)
+    would_be_sure(earlier.before.possible, detail, earlier.line.speaker)
+      == (answer.remark is :knew_you_didnt)
+  }
 }
 
 // Swap the real gift for any other that has the speaker's detail, and the reply stays the same.
