@@ -53,6 +53,8 @@ fn random_shelf(shape: Shape, edit rng: Rng) -> List<Gift> {
 // Tries shelves until one suits the level. The real gift is drawn last, so the way that shelves are
 // chosen doesn't favor one gift of the player's color over another.
 pub fn deal(level: Level, edit rng: Rng) -> Round {
+  claim result.talk.party == level.party and result.turn_limit == level.turns
+  claim result.history.is_empty()
   claim result.talk.turns_left == level.turns and result.is_on_track()
   claim every gift in result.shelf {
     if gift.has(result.player_detail()) { solver.will_be_learned(result.talk, gift) }

@@ -60,3 +60,10 @@ test "useful remarks win every level, and a slow listener agrees after each line
   [gift] = round.talk.clues.candidates(round.player_detail()) else panic("it isn't settled")
   expect round.name_gift(gift).verdict == :deduced
 }
+
+expect Level.all.map(level => level.turns) == [2, 3, 3, 3, 3, 4]
+
+expect Level.all.filter(level => level.party is :with_cousin).map(level => level.number())
+  == [4, 5, 6]
+
+expect Level.all.filter(level => level.is_guided).map(level => level.number()) == [1, 4]

@@ -1,6 +1,6 @@
 // One round: a shelf, the real gift, and the conversation so far. Only this module can see the real
 // gift until the player has named one.
-import ./gifts { Detail, Gift }
+import ./gifts { Detail, Gift, Person }
 import ./logic { Clues, Line, Remark, contradicts, is_truthful, would_be_sure, would_know }
 import ./solver { knowledge_lasts, will_be_learned }
 import ./talk { Party, Talk, choose_remark, useful_remarks }
@@ -10,6 +10,7 @@ pub data Spoken { before: Clues, line: Line }
 
 pub type Round {
   pub readonly shelf: List<Gift>,
+  pub readonly turn_limit: Size,
   pub readonly talk: Talk,
   pub readonly history: List<Spoken>,
   secret: Gift,
@@ -32,6 +33,23 @@ pub type Round {
   }
   // The real gift is never ruled out.
   claim @talk.clues.possible.has(@secret)
+  // Everybody speaks once in each turn, in order, and only a finished turn has been used up.
+  claim every index, spoken in @history { spoken.line.speaker == speaker_at(@talk.party, index) }
+  claim @talk.speaker == speaker_at(@talk.party, @history.size)
+  claim @talk.turns_left == @turn_limit - @history.size / lines_per_turn(@talk.party)
+  claim if @talk.is_over() { @talk.speaker is :player }
+
+spec fn lines_per_turn(party: Party) -> Int {
+  if party is :twins { 2 } else { 3 }
+}
+
+spec fn speaker_at(party: Party, index: Int) -> Person {
+  match index % lines_per_turn(party) {
+    0 => :player
+    1 => :twin
+    else => :cousin
+  }
+}
 
 spec fn clues_at(history: [Spoken], talk: Talk, count: Int) -> Clues {
   history.get(count)?.before else talk.clues
@@ -43,9 +61,15 @@ pub data Reveal { verdict: Verdict, named: Gift, gift: Gift }
 
 pub fn Round.new(opening: Talk, secret: Gift) -> Round {
   require opening.clues.possible.has(secret)
-  require opening.clues.admission is none
+  require opening.clues.admission is none and opening.speaker is :player
 
-  Round { shelf: opening.clues.possible, talk: opening, history: [], secret }
+  Round {
+    shelf: opening.clues.possible,
+    turn_limit: opening.turns_left,
+    talk: opening,
+    history: [],
+    secret,
+  }
 }
 
 // Useful remarks from here on will get the player to the gift in time.
@@ -57,9 +81,15 @@ pub fn Round.useful_remarks(self) -> List<Remark> {
 
 pub fn Round.player_detail(self) -> Detail { @secret.detail(:player) }
 
-pub fn Round.is_players_turn(self) -> Bool { not @talk.is_over() and @talk.speaker is :player }
+pub fn Round.is_players_turn(self) -> Bool {
+  claim result == (@talk.turns_left > 0 and @history.size % lines_per_turn(@talk.party) == 0)
+
+  not @talk.is_over() and @talk.speaker is :player
+}
 
 pub fn Round.is_computers_turn(self) -> Bool {
+  claim result == (@talk.turns_left > 0 and not @is_players_turn())
+
   not @talk.is_over() and @talk.speaker is not :player
 }
 
@@ -90,6 +120,16 @@ pub fn Round.ruled_out_by(self, number: Int) -> List<Gift> {
   @shelf.filter(gift => @line_against(gift) == number)
 }
 
+// This is the same round, one line later.
+spec fn Round.follows(self, earlier: Round) -> Bool {
+  @secret == earlier.secret
+    and @shelf == earlier.shelf
+    and @turn_limit == earlier.turn_limit
+    and @talk.party == earlier.talk.party
+    and @history.size == earlier.history.size + 1
+    and @history[..earlier.history.size] == earlier.history
+}
+
 fn Round.record(edit self, remark: Remark) {
   require not @talk.is_over()
   proved require is_truthful(@talk.clues, remark, @secret.detail(@talk.speaker))
@@ -112,6 +152,10 @@ pub fn Round.refusal(self, remark: Remark) -> Refusal? {
 pub fn Round.say(edit self, remark: Remark) {
   claim fails == ((old self).refusal(remark) is not none)
   claim if fails { identical(self, old self) }
+  claim if succeeds {
+    @follows(old self) and @history.last()?.line.remark == remark
+  }
+
   claim if (old self).is_on_track() and (old self).useful_remarks().has(remark) { @is_on_track() }
 
   if @refusal(remark) is some(reason) { fail reason }
@@ -121,6 +165,7 @@ pub fn Round.say(edit self, remark: Remark) {
 // Lets the twin or the cousin speak.
 pub fn Round.hear_reply(edit self) {
   require @is_computers_turn()
+  claim @follows(old self)
   claim if (old self).is_on_track() { @is_on_track() }
 
   @record(choose_remark(@talk.party, @talk.clues, @talk.speaker, @secret.detail(@talk.speaker)))
@@ -177,6 +222,14 @@ pub fn reply_ignores_other_details(take a: Round, take b: Round) -> Bool {
 pub proof fn refusal_gives_nothing_away(a: Round, b: Round, remark: Remark) {
   require a.talk == b.talk and a.secret.color == b.secret.color
   claim a.refusal(remark) == b.refusal(remark)
+}
+
+// The talk ends when everybody has spoken as often as the turn limit allows: no sooner, and no
+// later.
+pub proof fn ends_at_the_turn_limit(round: Round) {
+  claim round.history.size <= round.turn_limit * round.talk.party.people().size
+  claim round.talk.is_over()
+    == (round.history.size == round.turn_limit * round.talk.party.people().size)
 }
 
 // A player who stays on track has only one gift of their color left at the end, and it wins.

@@ -103,6 +103,17 @@ pub fn Talk.is_over(self) -> Bool { @turns_left == 0 }
 
 pub fn Talk.after(self, remark: Remark) -> Talk {
   require not @is_over()
+  claim result.party == @party and result.clues == @clues.after(Line { speaker: @speaker, remark })
+
+  // A turn is used up when its last speaker has spoken, and not before.
+  claim every place, person in @party.people() {
+    if person == @speaker {
+      match @party.people().get(place + 1) {
+        some(next) => result.speaker == next and result.turns_left == @turns_left
+        none => result.speaker is :player and result.turns_left == @turns_left - 1
+      }
+    }
+  }
 
   next = @party.speaker_after(@speaker)
   Talk {
