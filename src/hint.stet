@@ -7,6 +7,11 @@ pub type Hint = name_it | guess | listen | say(Remark)
 
 pub fn suggest(talk: Talk, detail: Detail) -> Hint {
   claim (result is :name_it) == would_know(talk.clues.possible, detail)
+  claim if result is not :name_it {
+    (result is :guess) == (talk.turns_left == 0)
+      and (result is :say(_)) == (talk.turns_left > 0 and talk.speaker is :player)
+  }
+
   claim if result is :say(remark) {
     useful_remarks(talk.party, talk.clues, :player, detail).has(remark)
   }

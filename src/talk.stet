@@ -36,9 +36,19 @@ pub proof fn turns_go_in_order(party: Party, speaker: Person) {
   claim party.speaker_before(party.speaker_after(speaker)) == speaker
 }
 
+// Nobody talks about themselves by name, or about a cousin who isn't there.
+pub spec fn Party.allows(self, speaker: Person, remark: Remark) -> Bool {
+  match remark {
+    :doesnt_know(other) | :might_know(other) =>
+      other != speaker and (self is :with_cousin or other is not :cousin)
+    else => true
+  }
+}
+
 // Lists every remark that this speaker has, whether it's true or not.
 pub fn Party.remarks(self, speaker: Person) -> List<Remark> {
   claim result.has(:dont_know) and result.has(:know)
+  claim every remark: Remark { result.has(remark) == @allows(speaker, remark) }
 
   var remarks: List<Remark> = [:dont_know, :know, :knew_you_didnt, :thought_you_might]
   for other in @people() {
@@ -48,27 +58,35 @@ pub fn Party.remarks(self, speaker: Person) -> List<Remark> {
   remarks
 }
 
+spec fn is_informative(clues: Clues, line: Line) -> Bool {
+  any gift in clues.possible { logic.contradicts(gift, clues, line) }
+}
+
 pub fn rules_something_out(clues: Clues, line: Line) -> Bool {
-  claim result == any gift in clues.possible { logic.contradicts(gift, clues, line) }
+  claim result == is_informative(clues, line)
 
   clues.possible.any(gift => not clues.is_true(line.remark, gift.detail(line.speaker)))
+}
+
+// A useful remark is a true one, which rules out a gift unless no true remark can.
+pub spec fn is_useful(party: Party, clues: Clues, line: Line, detail: Detail) -> Bool {
+  party.allows(line.speaker, line.remark)
+    and is_truthful(clues, line.remark, detail)
+    and (is_informative(clues, line) or every remark: Remark {
+      if party.allows(line.speaker, remark) and is_truthful(clues, remark, detail) {
+        not is_informative(clues, Line { speaker: line.speaker, remark })
+      }
+    })
 }
 
 // Lists the true remarks that rule out a gift, or all the true ones if none of them does.
 pub fn useful_remarks(party: Party, clues: Clues, speaker: Person, detail: Detail) -> List<Remark> {
   claim result.size > 0
-  claim every remark in result { is_truthful(clues, remark, detail) }
-  claim every remark in party.remarks(speaker) {
-    if is_truthful(clues, remark, detail) and rules_something_out(clues, Line { speaker, remark }) {
-      result.has(remark)
-    }
+  claim every remark: Remark {
+    result.has(remark) == is_useful(party, clues, Line { speaker, remark }, detail)
   }
 
-  claim every remark in party.remarks(speaker) {
-    if is_truthful(clues, remark, detail) and not result.has(remark) {
-      every better in result { rules_something_out(clues, Line { speaker, remark: better }) }
-    }
-  }
+  claim every remark in result { is_truthful(clues, remark, detail) }
 
   truths = party.remarks(speaker).filter(remark => clues.is_true(remark, detail))
   useful = truths.filter(remark => rules_something_out(clues, Line { speaker, remark }))
@@ -88,6 +106,7 @@ table rank(remark: Remark) -> Int {
 // This is all of the twin's mind, and the cousin's. It's given a detail, and never the gift.
 pub fn choose_remark(party: Party, clues: Clues, speaker: Person, detail: Detail) -> Remark {
   claim is_truthful(clues, result, detail)
+  claim is_useful(party, clues, Line { speaker, remark: result }, detail)
 
   useful_remarks(party, clues, speaker, detail).min_by(rank) else panic("something is always true")
 }
