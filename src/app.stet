@@ -121,3 +121,46 @@ pub fn App.move_on(edit self) {
 }
 
 pub fn App.play_again(edit self) { self = start(:first_words, @rng, []) }
+
+// These games are the same in all but the real gift, which has the same color in both.
+pub spec fn App.looks_like(self, other: App) -> Bool {
+  @round.looks_like(other.round) and identical(App { ..self, round: other.round }, other)
+}
+
+pub fn hint_gives_nothing_away(take a: App, take b: App) -> ProofOnly<Bool> {
+  proved require a.looks_like(b)
+  claim result
+
+  a.take_hint()
+  b.take_hint()
+  proof_only(a.looks_like(b))
+}
+
+// This covers a remark that's refused, with its notice and its cost in stars.
+pub fn remark_gives_nothing_away(take a: App, take b: App, remark: Remark) -> ProofOnly<Bool> {
+  proved require a.looks_like(b)
+  claim result
+
+  a.say(remark)
+  b.say(remark)
+  proof_only(a.looks_like(b))
+}
+
+pub fn reply_gives_only_its_line_away(take a: App, take b: App) -> ProofOnly<Bool> {
+  proved require a.looks_like(b) and a.round.is_computers_turn()
+  claim result
+
+  a.hear_reply()
+  b.hear_reply()
+  proof_only(a.looks_like(b) or a.round.history.last()?.line != b.round.history.last()?.line)
+}
+
+// A name either ends the round, or tells the player nothing.
+pub fn no_guess_is_free(take a: App, take b: App, typed: Str) -> ProofOnly<Bool> {
+  proved require a.looks_like(b)
+  claim result
+
+  a.name_gift(typed)
+  b.name_gift(typed)
+  proof_only(a.looks_like(b) or (a.phase is :replay(_, _) and b.phase is :replay(_, _)))
+}

@@ -8,7 +8,12 @@ import terminal
 import extra/term_ui as ui
 import ./app { App }
 import ./dealer { Level }
+import ./round { Round }
 import ./view
+
+// Round.name_gift returns the real gift. It's reached only by typing a name, which ends the round.
+claim never uses Round.name_gift except [App.name_gift]
+claim never uses App.name_gift except [view.name_input]
 
 type RoundNumber = Int where 1 <= it <= Level.all.size, "must be from 1 to 6"
 

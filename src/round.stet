@@ -218,6 +218,15 @@ pub fn reply_ignores_other_details(take a: Round, take b: Round) -> Bool {
   a.history.last() == b.history.last()
 }
 
+// The player can't tell these rounds apart. Only the real gift may differ, and not in its color.
+pub spec fn Round.looks_like(self, other: Round) -> Bool {
+  @shelf == other.shelf
+    and @turn_limit == other.turn_limit
+    and @talk == other.talk
+    and @history == other.history
+    and @secret.color == other.secret.color
+}
+
 // Whether a remark is refused says nothing about the real gift but its color.
 pub proof fn refusal_gives_nothing_away(a: Round, b: Round, remark: Remark) {
   require a.talk == b.talk and a.secret.color == b.secret.color
