@@ -31,6 +31,15 @@ pub type Round {
       == (@shelf.has(gift)
         and every spoken in @history { not contradicts(gift, spoken.before, spoken.line) })
   }
+  // The same held before each line, which is what the replay shows.
+  claim every index, spoken in @history {
+    every gift: Gift {
+      spoken.before.possible.has(gift)
+        == (@shelf.has(gift) and every earlier in 0..index {
+          not contradicts(gift, @history[earlier].before, @history[earlier].line)
+        })
+    }
+  }
   // The real gift is never ruled out.
   claim @talk.clues.possible.has(@secret)
   // Everybody speaks once in each turn, in order, and only a finished turn has been used up.
@@ -109,6 +118,12 @@ pub fn Round.line_against(self, gift: Gift) -> Int? {
       and contradicts(gift, @history[number - 1].before, @history[number - 1].line)
   }
 
+  // The gift was possible at every moment before that line, and at none since.
+  claim every count in 0..=@history.size {
+    clues_at(@history, @talk, count).possible.has(gift)
+      == (@shelf.has(gift) and not (result is some(number) and number <= count))
+  }
+
   index = try @history.find_where(spoken => {
     not spoken.before.is_true(spoken.line.remark, gift.detail(spoken.line.speaker))
   })
@@ -117,6 +132,13 @@ pub fn Round.line_against(self, gift: Gift) -> Int? {
 }
 
 pub fn Round.ruled_out_by(self, number: Int) -> List<Gift> {
+  require 1 <= number <= @history.size
+  claim every gift: Gift {
+    result.has(gift)
+      == (@clues_after(number - 1).possible.has(gift)
+        and not @clues_after(number).possible.has(gift))
+  }
+
   @shelf.filter(gift => @line_against(gift) == number)
 }
 

@@ -95,6 +95,13 @@ fn header(app: App) {
 }
 
 fn mark(app: App, gift: Gift) -> Mark {
+  // The game's crosses are exactly those that follow from the lines on the screen.
+  claim if app.shows_deductions()
+      and app.round.shelf.has(gift)
+      and app.lines_shown() <= app.round.history.size {
+    result.is_out == not app.round.clues_after(app.lines_shown()).possible.has(gift)
+  }
+
   if not app.shows_deductions() {
     is_out = app.pencil.crossed.has(gift)
     return Mark {
