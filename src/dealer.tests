@@ -67,3 +67,18 @@ expect Level.all.filter(level => level.party is :with_cousin).map(level => level
   == [4, 5, 6]
 
 expect Level.all.filter(level => level.is_guided).map(level => level.number()) == [1, 4]
+
+test "a gift's place on the shelf doesn't tell whether it's the real one" {
+  set_time_limit(120s)
+  var rng = random.new(0), places = List<Int>()
+  while places.size < 200 {
+    round = deal(:first_words, edit rng)
+    expect round.shelf.map(gift => (Int(gift.color), Int(gift.price))).is_sorted()
+    if round.talk.clues.candidates(round.player_detail()) is [cheaper, _] {
+      places.push(if round.name_gift(cheaper).gift == cheaper { 0 } else { 1 })
+    }
+  }
+
+  // A fair draw gives 100, and this allows four standard deviations.
+  expect 72 <= places.sum() <= 128
+}

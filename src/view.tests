@@ -1,44 +1,5 @@
-// A Session runs the view with no terminal.
 import ./dealer { Level }
-
-const left = "\x1b[D"
-const page_up = "\x1b[5~"
-const right = "\x1b[C"
-
-type Game { app: App, session: ui.Session }
-
-fn Game.new(level: Level, seed: Int = 1) -> Game {
-  var game = Game { app: App.new(level, seed), session: ui.Session.new((80, 24)) }
-  _ = game.press("\r")  // This closes the rules.
-  game
-}
-
-// Returns the text on the screen after these keys are typed.
-fn Game.press(edit self, keys: Str) -> Text {
-  @session.send_keys(keys, uses_alt: false)
-  edit app = @app
-  @session.render((edit provider) => with ui.View = edit provider { show(edit app) }).text()
-}
-
-// Says something useful, and waits for the replies.
-fn Game.take_turn(edit self) {
-  remark = @app.round.useful_remarks()[0]
-  index = @app.level.party.remarks(:player).find(remark) else panic("it isn't on the menu")
-  _ = @press("{index + 1}")
-  while @app.round.is_computers_turn() {
-    @session.advance(thinking_time)
-    _ = @press("")
-  }
-}
-
-fn Game.candidates(self) -> List<Gift> {
-  @app.round.talk.clues.candidates(@app.round.player_detail())
-}
-
-fn Game.win(edit self) -> Text {
-  while @candidates().size > 1 { @take_turn() }
-  @press("\r{@candidates()[0].item.name}\r")
-}
+import ./driver { Game, left, page_up, right }
 
 // Returns the words in the panel on the right, without its line breaks.
 fn side_text(screen: Str) -> Text {

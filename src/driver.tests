@@ -1,0 +1,56 @@
+// Plays the game for the tests. A Session runs the view with no terminal.
+import extra/term_ui as ui
+import extra/tui
+import ./app { App }
+import ./dealer { Level }
+import ./gifts { Gift }
+import ./view
+
+pub const up = "\x1b[A"
+pub const down = "\x1b[B"
+pub const right = "\x1b[C"
+pub const left = "\x1b[D"
+pub const page_up = "\x1b[5~"
+pub const page_down = "\x1b[6~"
+pub const escape = "\x1b"
+
+pub data Game { app: App, session: ui.Session }
+
+pub fn Game.new(level: Level, seed: Int = 1) -> Game {
+  var game = Game { app: App.new(level, seed), session: ui.Session.new((80, 24)) }
+  _ = game.press("\r")  // This closes the rules.
+  game
+}
+
+pub fn Game.frame(edit self) -> tui.Frame {
+  edit app = @app
+  @session.render((edit provider) => with ui.View = edit provider { view.show(edit app) })
+}
+
+// Returns the text on the screen after these keys are typed.
+pub fn Game.press(edit self, keys: Str) -> Text {
+  @session.send_keys(keys, uses_alt: false)
+  @frame().text()
+}
+
+pub fn Game.wait_for_reply(edit self) {
+  @session.advance(@session.next_timeout() else panic("nobody is thinking"))
+  _ = @frame()
+}
+
+// Says something useful, and waits for the replies.
+pub fn Game.take_turn(edit self) {
+  remark = @app.round.useful_remarks()[0]
+  index = @app.level.party.remarks(:player).find(remark) else panic("it isn't on the menu")
+  _ = @press("{index + 1}")
+  while @app.round.is_computers_turn() { @wait_for_reply() }
+}
+
+pub fn Game.candidates(self) -> List<Gift> {
+  @app.round.talk.clues.candidates(@app.round.player_detail())
+}
+
+pub fn Game.win(edit self) -> Text {
+  while @candidates().size > 1 { @take_turn() }
+  @press("\r{@candidates()[0].item.name}\r")
+}
