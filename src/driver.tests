@@ -46,6 +46,8 @@ pub fn Game.take_turn(edit self) {
   while @app.round.is_computers_turn() { @wait_for_reply() }
 }
 
+pub fn Game.real_gift(self) -> Gift { @app.round.name_gift(@app.round.shelf[0]).gift }
+
 pub fn Game.candidates(self) -> List<Gift> {
   @app.round.talk.clues.candidates(@app.round.player_detail())
 }

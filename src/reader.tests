@@ -1,0 +1,89 @@
+// Reads the screen as a player does. It uses none of the code that draws or words the screen, so a
+// slip in that code can't hide here too.
+import extra/tui { Frame, Style }
+import ./gifts { Color, Gift, Item, Price, Wrapping }
+
+// A gift as it's drawn: its row gives its color, and the heading above it gives its price.
+pub data Drawn { gift: Gift, tag: Text, style: Style }
+
+const prices: [Str; 5] = ["$5", "$10", "$15", "$20", "$25"]
+const wrappings: [Str; 4] = ["●", "▲", "■", "♥"]
+
+fn price(text: Str) -> Price {
+  Price.all[prices.find(text) else panic("{text} isn't a price")]
+}
+
+fn wrapping(symbol: Str) -> Wrapping? { Wrapping.all[try wrappings.find(symbol)] }
+
+fn color(name: Str) -> Color { Color.from_name(name) else panic("{name} isn't a color") }
+
+data Cell { char: Char, style: Style }
+
+fn text_of(cells: [Cell]) -> Text {
+  var text = ""
+  for cell in cells { text.push_char(cell.char) }
+  text.trim()
+}
+
+// Returns the rows inside the first panel, without its border and without blank ones.
+fn shelf_rows(frame: Frame) -> List<List<Cell>> {
+  var rows = List<List<Cell>>()
+  for runs in frame.runs() {
+    cells = runs.flat_map(run => run.text.char_list().map(char => Cell { char, style: run.style }))
+    if cells.first()?.char == '╰' { break }
+    if cells.first()?.char != '│' { continue }
+    inside = cells[1..cells.size - 1]
+    if not text_of(inside).is_empty() { rows.push(copy inside) }
+  }
+
+  rows
+}
+
+// A gift that's drawn with no wrapping is read as having the default one.
+pub fn shelf(frame: Frame) -> List<Drawn> {
+  rows = shelf_rows(frame)
+  headings = rows[0]
+  var edges = List<Int>()
+  for column, cell in headings {
+    if cell.char == '$' { edges.push(column) }
+  }
+
+  edges.push(headings.size)
+
+  var drawn = List<Drawn>()
+  for row in rows[1..] {
+    row_color = color(text_of(row[1..edges[0]]))
+    for index in 1..edges.size {
+      (start, end) = (edges[index - 1], edges[index])
+      text = text_of(row[start..end])
+      if text == "·" { continue }
+      words = text.words().list()
+      paper = wrapping(words[0])
+      rest = if paper is none { words[..] } else { words[1..] }
+      gift = Gift {
+        item: Item.from_name(rest[0]) else panic("{text} isn't a gift"),
+        color: row_color,
+        price: price(text_of(headings[start..end])),
+        wrapping: paper else :dots,
+      }
+
+      drawn.push(Drawn { gift, tag: rest[1..].join(" "), style: row[start].style })
+    }
+  }
+
+  drawn
+}
+
+// Returns the rows of the shelf that have a pointer.
+pub fn pointed_colors(frame: Frame) -> List<Color> {
+  shelf_rows(frame)
+    .filter(row => row[0].char == '▸')
+    .map(row => color(text_of(row[1..]).cut(' ').0))
+}
+
+// Returns the color in the header's "You know it's red."
+pub fn own_color(frame: Frame) -> Color {
+  screen = frame.text()
+  rest = screen.lines()[1].strip_prefix(" You know it's ") else panic("the header gives no color")
+  color(rest.cut('.').0)
+}

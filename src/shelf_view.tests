@@ -1,0 +1,43 @@
+import ./dealer { Level }
+import ./driver { Game, down, right }
+import ./reader
+
+test "each gift is drawn in its color's row and ink, under its price, and with its wrapping" {
+  set_time_limit(120s)
+  var game = Game.new(each(Level.all), each(0..3))
+  shelf = game.app.round.shelf.map(gift => {
+    if game.app.level.party is :with_cousin { gift } else { Gift { ..gift, wrapping: :dots } }
+  })
+
+  inks: [tui.Color; 5] = [:red, :yellow, :green, :numbered(33), :magenta]
+  for size in [(80, 24), (83, 32), (157, 50)] {
+    game.session.resize(size)
+    drawn = reader.shelf(game.frame())
+    expect drawn.map(cell => cell.gift) == shelf
+    expect drawn.all(cell => cell.style.color == inks[Int(cell.gift.color)])
+  }
+}
+
+test "the header and the pointer give the real gift's color" {
+  set_time_limit(120s)
+  var game = Game.new(each(Level.all), each(0..3))
+  frame = game.frame()
+  expect reader.own_color(frame) == game.real_gift().color
+  expect reader.pointed_colors(frame) == [game.real_gift().color]
+  expect frame.text().contains("Twin knows its price.")
+  expect frame.text().contains("Cousin knows its wrapping") == (game.app.level.number() >= 4)
+}
+
+test "the pencil starts on the first gift, whichever is real, and marks just the gift it's on" {
+  var game = Game.new(:own_pencil, each(0..4))
+  fresh = reader.shelf(game.frame())
+  expect fresh.filter(cell => cell.style.reverse) == fresh[..1]
+  expect fresh.all(cell => cell.tag.is_empty())
+
+  _ = game.press("{down}{right} ")
+  for cell in reader.shelf(game.frame()) {
+    is_marked = cell.gift.item == game.app.pencil.at.item
+    expect cell.style.reverse == is_marked and cell.style.strike == is_marked
+    expect cell.tag == if is_marked { "×" } else { "" }
+  }
+}
