@@ -22,6 +22,18 @@ pub fn cheryl() -> List<Gift> {
   ]
 }
 
+// Each person has one detail that gives a gift away, so any remark of theirs splits this shelf.
+pub fn wrapped() -> List<Gift> {
+  [
+    Gift { item: :kite, color: :red, price: :five, wrapping: :dots },
+    Gift { item: :mug, color: :red, price: :ten, wrapping: :trees },
+    Gift { item: :drum, color: :red, price: :fifteen, wrapping: :dots },
+    Gift { item: :lamp, color: :green, price: :five, wrapping: :trees },
+    Gift { item: :vase, color: :blue, price: :five, wrapping: :dots },
+    Gift { item: :hat, color: :blue, price: :ten, wrapping: :hearts },
+  ]
+}
+
 pub fn find(shelf: [Gift], item: Item) -> Gift {
   shelf.first_where(gift => gift.item == item) else panic("it isn't on the shelf")
 }

@@ -1,4 +1,6 @@
-import ./samples { cheryl }
+import ./english
+import ./logic { Clues }
+import ./samples { cheryl, wrapped }
 
 fn sentences(party: Party, speaker: Person) -> List<Text> {
   party.remarks(speaker).map(remark => sentence(party, Line { speaker, remark }))
@@ -20,6 +22,36 @@ test "with a cousin, only the player is 'you'" {
   expect sentences(:with_cousin, :twin)[2] == "I knew you didn't know."
   expect sentences(:with_cousin, :cousin)[2] == "I knew Twin didn't know."
   expect sentences(:with_cousin, :cousin)[6] == "I'm sure Twin doesn't know."
+}
+
+test "every sentence means the remark that it stands for" {
+  party = each(Party.all)
+  speaker = each(party.people())
+  remark = each(party.remarks(speaker))
+  expect english.meaning(party.people(), speaker, sentence(party, Line { speaker, remark }))
+    == remark
+}
+
+test "a hint's remark is worded for the player to say" {
+  party = each(Party.all)
+  remark = each(party.remarks(:player))
+  text = advice(party, :say(remark))
+  expect english.meaning(party.people(), :player, text.trim_prefix("Try saying: ")) == remark
+}
+
+test "doing what a reason says rules out the same gifts as its line does" {
+  speaker = each(Person.all)
+  line = Line { speaker, remark: each(Party.with_cousin.remarks(speaker)) }
+  var clues = Clues { possible: wrapped() }
+  if not clues.makes_sense(line.remark) {
+    clues =
+      clues.after(Line { speaker: Party.with_cousin.speaker_before(speaker), remark: :dont_know })
+  }
+
+  lost = wrapped().filter(gift => not clues.possible.has(gift))
+  left = clues.after(line).possible
+  expect 0 < left.size < clues.possible.size
+  expect english.follow_reason(reason(line), clues.possible, lost) == left
 }
 
 expect reason(Line { speaker: :twin, remark: :doesnt_know(:cousin) })
