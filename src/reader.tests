@@ -1,7 +1,8 @@
 // Reads the screen as a player does. It uses none of the code that draws or words the screen, so a
 // slip in that code can't hide here too.
 import extra/tui { Frame, Style }
-import ./gifts { Color, Gift, Item, Price, Wrapping }
+import ./english
+import ./gifts { Color, Gift, Item, Person, Price, Wrapping }
 
 // A gift as it's drawn: its row gives its color, and the heading above it gives its price.
 pub data Drawn { gift: Gift, tag: Text, style: Style }
@@ -86,4 +87,52 @@ pub fn own_color(frame: Frame) -> Color {
   screen = frame.text()
   rest = screen.lines()[1].strip_prefix(" You know it's ") else panic("the header gives no color")
   color(rest.cut('.').0)
+}
+
+type Side = left | right
+
+// Returns the rows inside one of the two panels below the shelf, without blank ones or a scroll
+// bar.
+fn panel_rows(frame: Frame, side: Side) -> List<Text> {
+  screen = frame.text()
+  screen.lines()
+    .filter(row => row.contains("││"))
+    .map(row => {
+      cells = row.split_text("│").list()
+      inside = cells[if side is :left { 1 } else { 3 }].replace("┃", "")
+      "{inside.trim()}"
+    })
+    .filter(row => not row.is_empty())
+}
+
+// A line of the conversation, and the names that are listed under it.
+pub data Said { number: Int, speaker: Person, sentence: Text, ruled_out: Text = "" }
+
+pub fn conversation(frame: Frame) -> List<Said> {
+  var lines = List<Said>()
+  for row in panel_rows(frame, :left) {
+    words = row.words().list()
+    if words[0].to_int() is some(number) {
+      lines.push(Said { number, speaker: english.person(words[1]), sentence: words[2..].join(" ") })
+    } else if edit lines.last() is some(said) {
+      said.ruled_out = row.strip_prefix("× ") else "{said.ruled_out} {row}"
+    }
+  }
+
+  lines
+}
+
+pub data Offer { key: Text, sentence: Text }
+
+pub fn menu(frame: Frame) -> List<Offer> {
+  panel_rows(frame, :right).map(row => Offer { key: row[..1], sentence: row[2..] })
+}
+
+// Returns the words in the panel on the right, without its line breaks.
+pub fn side_text(frame: Frame) -> Text { panel_rows(frame, :right).join(" ") }
+
+// Returns the first row below the panels, which has a notice or the reason for a line.
+pub fn commentary(frame: Frame) -> Text {
+  screen = frame.text()
+  screen.lines()[frame.rows - 3].trim()
 }

@@ -1,12 +1,6 @@
 import ./dealer { Level }
 import ./driver { Game, left, page_up, right }
-
-// Returns the words in the panel on the right, without its line breaks.
-fn side_text(screen: Str) -> Text {
-  screen.lines()
-    .filter_map(row => row.split_text("│").get(3).map(cell => "{cell.trim()}"))
-    .join(" ")
-}
+import ./reader
 
 test "the twin answers after a pause, and can't be interrupted" {
   var game = Game.new(:first_words)
@@ -98,7 +92,7 @@ test "the replay shows what each person could deduce after each line" {
     for person in game.app.level.party.people() {
       detail = ending.gift.detail(person)
       belief = wording.belief(clues.candidates(detail))
-      expect side_text(screen)
+      expect reader.side_text(game.frame())
         .contains("{person.title}, knowing {wording.detail(detail)}: {belief}")
     }
 

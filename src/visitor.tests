@@ -1,0 +1,167 @@
+// A visitor plays whole rounds from the screen alone, and reasons with the slow listener. After
+// each line, all that the screen says has to agree with what the visitor has worked out.
+import random { Rng }
+import extra/tui { Frame }
+import ./dealer { Level }
+import ./driver { Game }
+import ./english
+import ./gifts { Color, Gift, Person }
+import ./listener { listen }
+import ./logic { Line }
+import ./reader
+
+type Visitor { shelf: List<Gift>, color: Color, people: List<Person>, heard: List<Line> = [] }
+
+fn Visitor.new(frame: Frame) -> Visitor {
+  Visitor {
+    shelf: reader.shelf(frame).map(drawn => drawn.gift),
+    color: reader.own_color(frame),
+    people: if frame.text().contains("Cousin knows") {
+      [:player, :twin, :cousin]
+    } else {
+      [:player, :twin]
+    },
+  }
+}
+
+fn Visitor.left_after(self, count: Size) -> List<Gift> { listen(@shelf, @heard[..count]) }
+
+fn Visitor.left(self) -> List<Gift> { listen(@shelf, @heard) }
+
+fn Visitor.candidates(self) -> List<Gift> { @left().filter(gift => gift.color == @color) }
+
+fn Visitor.lost_to(self, number: Size) -> List<Gift> {
+  if number == 0 { return [] }
+  left = @left_after(number)
+  @left_after(number - 1).filter(gift => not left.has(gift))
+}
+
+fn Visitor.understand(self, speaker: Person, sentence: Str) -> Line {
+  Line { speaker, remark: english.meaning(@people, speaker, sentence) }
+}
+
+fn Visitor.hear_last_line(edit self, frame: Frame) {
+  said = reader.conversation(frame).last() else panic("no line is on the screen")
+  expect said.number == @heard.size + 1 and said.speaker == @people[@heard.size % @people.size]
+  @heard.push(@understand(said.speaker, said.sentence))
+}
+
+type Worth = unsayable | idle | informative
+
+fn Visitor.worth(self, sentence: Str) -> Worth {
+  line = @understand(:player, sentence)
+  if line.remark is :knew_you_didnt | :thought_you_might and @heard.last()?.remark != :dont_know {
+    return :unsayable
+  }
+
+  left = listen(@shelf, @heard + [line])
+  if not left.any(gift => gift.color == @color) { return :unsayable }
+  if left == @left() { :idle } else { :informative }
+}
+
+// A careful visitor rules a gift out whenever they can, and a careless one says anything that's
+// true.
+type Manner = careful | careless
+
+// Tries every remark that ought to be refused, and then makes one that ought not to be.
+fn Visitor.speak(self, edit game: Game, manner: Manner, edit rng: Rng) {
+  menu = reader.menu(game.frame())
+  expect menu.size == 2 + 2 * @people.size
+  for offer in menu.filter(offer => @worth(offer.sentence) is :unsayable) {
+    screen = game.press(offer.key)
+    expect screen.contains("That isn't true") or screen.contains("You can only say that")
+  }
+
+  var choices = menu.filter(offer => @worth(offer.sentence) is :informative)
+  if manner is :careless or choices.is_empty() {
+    choices = menu.filter(offer => @worth(offer.sentence) is not :unsayable)
+  }
+
+  chosen = choices[rng.below(choices.size)]
+  _ = game.press(chosen.key)
+  expect reader.conversation(game.frame()).last()?.sentence == chosen.sentence
+}
+
+// Checks a screen that shows the first `count` lines.
+fn Visitor.check_conversation(self, frame: Frame, count: Size) {
+  lines = reader.conversation(frame)
+  expect lines.map(said => @understand(said.speaker, said.sentence))
+    == @heard[count - lines.size..count]
+  expect (lines.last()?.number else 0) == count
+}
+
+// Checks the game's own crosses after the first `count` lines, and its reason for the latest.
+fn Visitor.check_deductions(self, frame: Frame, count: Size) {
+  losses = List.filled_by(count + 1, number => @lost_to(number))
+  for drawn in reader.shelf(frame) {
+    cause = losses.find_where(lost => lost.has(drawn.gift))
+    expect drawn.style.strike == (cause is not none)
+    expect drawn.tag.trim_prefix("✓") == if cause is some(number) { "×{number}" } else { "" }
+  }
+
+  for said in reader.conversation(frame) {
+    names = losses[said.number].map(gift => gift.item.name)
+    expect said.ruled_out == if names.is_empty() { "nothing" } else { names.join(", ") }
+  }
+
+  if count == 0 { return }
+  commentary = reader.commentary(frame)
+  if losses[count].is_empty() {
+    expect commentary.starts_with("Line {count} ruled nothing out.")
+  } else {
+    reason = commentary.trim_prefix("Line {count}: ")
+    expect english.follow_reason(reason, @left_after(count - 1), losses[count - 1])
+      == @left_after(count)
+  }
+}
+
+// Talks until the turns run out, and calls `check` before each line and after the last.
+fn talk(edit game: Game, manner: Manner, seed: Int, check: fn(edit Game, Visitor)) -> Visitor {
+  var visitor = Visitor.new(game.frame()), rng = random.new(seed)
+  limit = game.app.level.turns
+  for turn in 1..=limit {
+    for speaker in copy visitor.people {
+      expect game.press("").contains("Turn {turn} of {limit}")
+      check(edit game, visitor)
+      if speaker is :player {
+        visitor.speak(edit game, manner, edit rng)
+      } else {
+        game.wait_for_reply()
+      }
+
+      visitor.hear_last_line(game.frame())
+    }
+  }
+
+  expect game.press("").contains("No turns left")
+  check(edit game, visitor)
+  visitor
+}
+
+test "every line on the screen is true, and every cross follows from the lines" {
+  set_time_limit(120s)
+  seed = each(0..4)
+  var played = Game.new(each(Level.all), seed)
+  _ = talk(edit played, :careless, seed, (edit game, visitor) => {
+    frame = game.frame()
+    drawn = reader.shelf(frame)
+    expect drawn.map(cell => cell.gift) == visitor.shelf
+      and reader.own_color(frame) == visitor.color
+    expect visitor.candidates().any(gift => gift.item == game.real_gift().item)
+    visitor.check_conversation(frame, visitor.heard.size)
+    if game.app.level.is_guided {
+      visitor.check_deductions(frame, visitor.heard.size)
+    } else {
+      expect not frame.text().contains("×") and not drawn.any(cell => cell.style.strike)
+    }
+  })
+}
+
+test "a careful visitor wins every level from the screen alone" {
+  set_time_limit(120s)
+  seed = each(4..8)
+  var game = Game.new(each(Level.all), seed)
+  visitor = talk(edit game, :careful, seed, (edit _game, _) => {})
+  [gift] = visitor.candidates() else panic("it isn't settled")
+  expect game.press("\r{gift.item.name}\r").contains("Yes, it's the {gift.item.name}!")
+}
