@@ -7,8 +7,8 @@ import ./gifts { Color, Gift, Item, Person, Price, Wrapping }
 // A gift as it's drawn: its row gives its color, and the heading above it gives its price.
 pub data Drawn { gift: Gift, tag: Text, style: Style }
 
-const prices: [Str; 5] = ["$5", "$10", "$15", "$20", "$25"]
-const wrappings: [Str; 4] = ["●", "▲", "■", "♥"]
+pub const prices: [Str; 5] = ["$5", "$10", "$15", "$20", "$25"]
+pub const wrappings: [Str; 4] = ["●", "▲", "■", "♥"]
 
 fn price(text: Str) -> Price {
   Price.all[prices.find(text) else panic("{text} isn't a price")]
@@ -131,8 +131,15 @@ pub fn menu(frame: Frame) -> List<Offer> {
 // Returns the words in the panel on the right, without its line breaks.
 pub fn side_text(frame: Frame) -> Text { panel_rows(frame, :right).join(" ") }
 
-// Returns the first row below the panels, which has a notice or the reason for a line.
+// Returns the first row below the panels, which gives the reason for a line.
 pub fn commentary(frame: Frame) -> Text {
   screen = frame.text()
   screen.lines()[frame.rows - 3].trim()
+}
+
+// A notice has both of the rows below the panels.
+pub fn notice(frame: Frame) -> Text {
+  screen = frame.text()
+  text = screen.lines()[frame.rows - 3..frame.rows - 1].map(row => row.trim()).join(" ")
+  text.trim()
 }

@@ -40,6 +40,15 @@ test "a guess, right or wrong, deals the round again" {
   expect game.press("\r").contains("Round 1") and game.app.round.shelf != shelf
 }
 
+test "once the gift is shown, no key leads back to the same shelf" {
+  var game = Game.new(:first_words)
+  shelf = game.app.round.shelf
+  _ = game.press("\r{shelf[0].item.name}\r")
+  game.session.send_event(each(game.session.active_events()))
+  _ = game.press("\x1b")
+  expect game.app.phase is :replay(_, _) or game.app.round.shelf != shelf
+}
+
 test "every gift and every remark fits on 80 by 24, to the last turn" {
   var game = Game.new(each(Level.all), each(0..3))
   while not game.app.round.talk.is_over() { game.take_turn() }

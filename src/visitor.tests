@@ -3,10 +3,10 @@
 import random { Rng }
 import extra/tui { Frame }
 import ./dealer { Level }
-import ./driver { Game }
+import ./driver { Game, right }
 import ./english
 import ./gifts { Color, Gift, Person }
-import ./listener { listen }
+import ./listener { listen, look_alikes }
 import ./logic { Line }
 import ./reader
 
@@ -63,6 +63,12 @@ fn Visitor.worth(self, sentence: Str) -> Worth {
 // true.
 type Manner = careful | careless
 
+fn Visitor.options(self, frame: Frame, manner: Manner) -> List<reader.Offer> {
+  truths = reader.menu(frame).filter(offer => @worth(offer.sentence) is not :unsayable)
+  informative = truths.filter(offer => @worth(offer.sentence) is :informative)
+  if manner is :careless or informative.is_empty() { truths } else { informative }
+}
+
 // Tries every remark that ought to be refused, and then makes one that ought not to be.
 fn Visitor.speak(self, edit game: Game, manner: Manner, edit rng: Rng) {
   menu = reader.menu(game.frame())
@@ -72,11 +78,7 @@ fn Visitor.speak(self, edit game: Game, manner: Manner, edit rng: Rng) {
     expect screen.contains("That isn't true") or screen.contains("You can only say that")
   }
 
-  var choices = menu.filter(offer => @worth(offer.sentence) is :informative)
-  if manner is :careless or choices.is_empty() {
-    choices = menu.filter(offer => @worth(offer.sentence) is not :unsayable)
-  }
-
+  choices = @options(game.frame(), manner)
   chosen = choices[rng.below(choices.size)]
   _ = game.press(chosen.key)
   expect reader.conversation(game.frame()).last()?.sentence == chosen.sentence
@@ -164,4 +166,68 @@ test "a careful visitor wins every level from the screen alone" {
   visitor = talk(edit game, :careful, seed, (edit _game, _) => {})
   [gift] = visitor.candidates() else panic("it isn't settled")
   expect game.press("\r{gift.item.name}\r").contains("Yes, it's the {gift.item.name}!")
+}
+
+test "a hint's marks and advice are what the visitor could have worked out" {
+  set_time_limit(120s)
+  seed = each(0..4)
+  var played = Game.new(each(Level.all), seed)
+  _ = talk(edit played, :careless, seed, (edit game, visitor) => {
+    screen = game.press(" h")
+    frame = game.frame()
+    kept = reader.shelf(frame).filter(drawn => drawn.tag.is_empty())
+    expect kept.map(drawn => drawn.gift) == visitor.left()
+    advice = reader.notice(frame).trim_prefix("Your marks are now up to date. ")
+    if visitor.candidates().size == 1 {
+      expect advice == "Only one gift of your color is left. Name it!"
+    } else if screen.contains("No turns left") {
+      expect advice == "The talk didn't settle it, so you'll have to guess."
+    } else if visitor.heard.size % visitor.people.size != 0 {
+      expect advice == "Wait for the answer."
+    } else {
+      expect visitor.options(frame, :careful).any(offer => advice == "Try saying: {offer.sentence}")
+    }
+  })
+}
+
+// Returns what the replay ought to say of this person after the first `count` lines.
+fn Visitor.belief(self, person: Person, real: Gift, count: Size) -> Text {
+  heading = match person {
+    :player => "You, knowing {real.color.name}"
+    :twin => "Twin, knowing {reader.prices[Int(real.price)]}"
+    :cousin => "Cousin, knowing {reader.wrappings[Int(real.wrapping)]} {real.wrapping.name}"
+  }
+
+  names = look_alikes(@left_after(count), real, person).map(gift => gift.item.name)
+  if names is [name] { return "{heading}: it's the {name}!" }
+  "{heading}: {names[..names.size - 1].join(", ")} or {names[names.size - 1]}"
+}
+
+test "the verdict and each step of the replay agree with the visitor" {
+  set_time_limit(120s)
+  seed = each(0..4)
+  var game = Game.new(each(Level.all), seed)
+  visitor = talk(edit game, :careless, seed, (edit _game, _) => {})
+  real = visitor.shelf.first_where(gift => gift.item == game.real_gift().item)
+    else panic("it isn't drawn")
+  candidates = visitor.candidates()
+  named = visitor.shelf.filter(gift => gift.color == visitor.color)[seed % 2]
+  verdict = if named != real {
+    "No, it isn't the {named.item.name}. It's the {real.item.name}."
+  } else if candidates.size > 1 {
+    "A lucky guess! It's the {real.item.name},"
+  } else {
+    "Yes, it's the {real.item.name}!"
+  }
+
+  expect game.press("\r{named.item.name}\r").contains(verdict)
+  for count in 0..=visitor.heard.size {
+    frame = game.frame()
+    visitor.check_conversation(frame, count)
+    visitor.check_deductions(frame, count)
+    expect reader.shelf(frame).all(drawn => (drawn.tag == "✓") == (drawn.gift == real))
+    expect reader.side_text(frame)
+      == visitor.people.map(person => visitor.belief(person, real, count)).join(" ")
+    _ = game.press(right)
+  }
 }
