@@ -32,17 +32,52 @@ pub fn Level.number(self) -> Int { Int(self) + 1 }
 
 pub fn Level.next(self) -> Level? { Level.all.get(Int(self) + 1) }
 
-// No two gifts share a name, or both a color and a price. They're listed by color and then by
-// price.
-fn random_shelf(shape: Shape, edit rng: Rng) -> List<Gift> {
+// No two gifts share a name, or both a color and a price. Otherwise one couldn't be typed, or
+// wouldn't be drawn.
+pub spec fn is_unambiguous(shelf: [Gift]) -> Bool {
+  every a in shelf {
+    every b in shelf {
+      if a.item == b.item or (a.color == b.color and a.price == b.price) { a == b }
+    }
+  }
+}
+
+fn grid(shape: Shape) -> List<(Color, Price)> {
+  claim result.all_distinct(place => place)
+
   var places = List<(Color, Price)>()
-  for color in Color.all[..shape.colors] {
-    for price in Price.all[..shape.prices] { places.push((color, price)) }
+  for row, color in Color.all[..shape.colors] {
+    invariant places.all_distinct(place => place)
+    invariant every place in places { Int(place.0) < row }
+
+    for column, price in Price.all[..shape.prices] {
+      invariant places.all_distinct(place => place)
+      invariant every place in places {
+        Int(place.0) < row or (place.0 == color and Int(place.1) < column)
+      }
+
+      places.push((color, price))
+    }
   }
 
+  places
+}
+
+// The gifts are listed by color and then by price.
+fn random_shelf(shape: Shape, edit rng: Rng) -> List<Gift> {
+  claim is_unambiguous(result)
+
   items = rng.sample(Item.all, shape.gifts)
+  places = rng.sample(grid(shape), shape.gifts)
+  prove items.all_distinct(item => item)
+  prove places.all_distinct(place => place)
   var shelf = List<Gift>()
-  for index, (color, price) in rng.sample(places, shape.gifts) {
+  for index, (color, price) in places {
+    invariant shelf.size == index <= items.size
+    invariant every at, gift in shelf {
+      gift.item == items[at] and (gift.color, gift.price) == places[at]
+    }
+
     wrapping = Wrapping.all[rng.below(Wrapping.all.size)]
     shelf.push(Gift { item: items[index], color, price, wrapping })
   }
@@ -54,7 +89,7 @@ fn random_shelf(shape: Shape, edit rng: Rng) -> List<Gift> {
 // chosen doesn't favor one gift of the player's color over another.
 pub fn deal(level: Level, edit rng: Rng) -> Round {
   claim result.talk.party == level.party and result.turn_limit == level.turns
-  claim result.history.is_empty()
+  claim result.history.is_empty() and is_unambiguous(result.shelf)
   claim result.talk.turns_left == level.turns and result.is_on_track()
   claim every gift in result.shelf {
     if gift.has(result.player_detail()) { solver.will_be_learned(result.talk, gift) }
