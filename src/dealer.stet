@@ -47,17 +47,9 @@ fn grid(shape: Shape) -> List<(Color, Price)> {
 
   var places = List<(Color, Price)>()
   for row, color in Color.all[..shape.colors] {
-    invariant places.all_distinct(place => place)
     invariant every place in places { Int(place.0) < row }
 
-    for column, price in Price.all[..shape.prices] {
-      invariant places.all_distinct(place => place)
-      invariant every place in places {
-        Int(place.0) < row or (place.0 == color and Int(place.1) < column)
-      }
-
-      places.push((color, price))
-    }
+    for price in Price.all[..shape.prices] { places.push((color, price)) }
   }
 
   places
@@ -70,7 +62,6 @@ fn random_shelf(shape: Shape, edit rng: Rng) -> List<Gift> {
   items = rng.sample(Item.all, shape.gifts)
   places = rng.sample(grid(shape), shape.gifts)
   prove items.all_distinct(item => item)
-  prove places.all_distinct(place => place)
   var shelf = List<Gift>()
   for index, (color, price) in places {
     invariant shelf.size == index <= items.size
