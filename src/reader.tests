@@ -128,6 +128,13 @@ pub fn menu(frame: Frame) -> List<Offer> {
   panel_rows(frame, :right).map(row => Offer { key: row[..1], sentence: row[2..] })
 }
 
+// Returns the menu's keys that are lit up. No other number on the screen is cyan.
+pub fn lit_keys(frame: Frame) -> List<Int> {
+  frame.runs()
+    .flat_map(row => row.filter(run => run.style.color is :cyan))
+    .filter_map(run => run.text.trim().to_int())
+}
+
 // Returns the words in the panel on the right, without its line breaks.
 pub fn side_text(frame: Frame) -> Text { panel_rows(frame, :right).join(" ") }
 

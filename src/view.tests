@@ -137,12 +137,20 @@ test "hints cost one star, untruths another, and a guess all of them" {
 test "six deductions finish the game" {
   var game = Game.new(:first_words)
   _ = game.press("h")
+  var unwrapped = List<Gift>()
   for _ in Level.all {
+    unwrapped.push(game.real_gift())
     _ = game.win()
     _ = game.press("\r")
   }
 
-  expect game.press("").contains("You earned 17 of 18 stars.")
+  screen = game.press("")
+  rows = screen.lines().filter(row => row.contains("Round "))
+  for index, gift in unwrapped {
+    expect rows[index].contains("the {gift.color.name} {gift.item.name}")
+  }
+
+  expect screen.contains("You earned 17 of 18 stars.")
   expect game.press("n").contains("Round 1") and game.app.scores.is_empty()
 }
 

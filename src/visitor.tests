@@ -159,6 +159,24 @@ test "every line on the screen is true, and every cross follows from the lines" 
   })
 }
 
+test "the menu keeps its wording, and the screen says whose turn it is" {
+  set_time_limit(120s)
+  var played = Game.new(each(Level.first_words, Level.cousin_visits))
+  menu = reader.menu(played.frame())
+  _ = talk(edit played, :careful, 0, (edit game, visitor) => {
+    frame = game.frame()
+    expect reader.menu(frame) == menu
+    speaker = visitor.people[visitor.heard.size % visitor.people.size]
+    expect frame.text().contains("Twin is thinking") == (speaker is :twin)
+    expect frame.text().contains("Cousin is thinking") == (speaker is :cousin)
+    can_speak = speaker is :player and not frame.text().contains("No turns left")
+    can_answer = visitor.heard.last()?.remark == :dont_know
+    for key in 1..=menu.size {
+      expect reader.lit_keys(frame).has(key) == (can_speak and (can_answer or key is not 3 | 4))
+    }
+  })
+}
+
 test "a careful visitor wins every level from the screen alone" {
   set_time_limit(120s)
   seed = each(4..8)
