@@ -29,12 +29,25 @@ hold the pencil.
 
 ## What's proved
 
-- Every remark that's spoken is true, whoever makes it. On your turn, no true remark is refused.
+The proofs are about the game's state. They stop where that's put into words or drawn, and they
+don't rule out a panic.
+
+- Every remark that's spoken is true, whoever makes it. "I knew you didn't know" and "I thought you
+  might know" follow an "I don't know", and are true of its speaker at the moment before it. On your
+  turn, no true remark is refused.
 - Your twin and your cousin don't peek. Each would say the same for any other real gift that has
   their detail.
 - The game rules a gift out exactly when it contradicts a line, and never rules out the real gift.
+  That holds after each line, so it covers the replay too.
+- Everybody speaks once in a turn, in order, and the talk ends exactly at the round's turn limit.
+- No two gifts on a shelf share a name, or both a color and a price.
 - Naming a gift wins exactly when it's the only one of your color that's left.
-- Whether a remark is refused tells you nothing about the gift but its color.
+- Take two games that differ only in which gift of your color is real. They still differ only in
+  that after a hint, a remark of yours, a refusal or a name that doesn't end the round, and after a
+  reply that's the same line in both.
+
+The compiler also checks that the function which reveals the gift is reached only from the box where
+you type a name.
 
 ## What's checked on every deal
 
@@ -44,8 +57,13 @@ one can, you'll know the gift by the end of the last turn.
 
 ## What's only tested
 
-- That the dealer finds such a shelf, with no name or place on it used twice.
-- The counting of turns, the wording, the screen, the keys and the stars.
-- What a hint says. The code that picks its advice is given your color, and never the gift.
-
-The tests also play every round beside a slow, separate model of a listener.
+- That the screen tells the truth. A test player reads the shelf, the header and the sentences from
+  the screen, and plays every round with a slow, separate model of a listener. The crosses, reasons,
+  hints, verdict and replay have to agree with that model. It plays several shelves of each round,
+  at 80 by 24. On smaller screens, it's only tested that nothing panics.
+- That the screen doesn't give the gift away. Games that you can't yet tell apart are played side by
+  side, and have to match in their text, styles, keys and pauses.
+- That each sentence, each remark in a hint and each reason means what its remark does. These are
+  tried for every speaker and remark.
+- That the dealer finds a shelf at all, and doesn't favor one gift of your color.
+- The keys, the pencil, finding the gift whose name you typed, and the stars.
