@@ -33,8 +33,8 @@ The proofs are about the game's state. They stop where that's put into words or 
 don't rule out a panic.
 
 - Every remark that's spoken is true, whoever makes it. "I knew you didn't know" and "I thought you
-  might know" follow an "I don't know", and are true of its speaker at the moment before it. On your
-  turn, no true remark is refused.
+  might know" always follow an "I don't know", and are about the person who said that, just before
+  they did. On your turn, no true remark is refused.
 - Your twin and your cousin don't peek. Each would say the same for any other real gift that has
   their detail.
 - The game rules a gift out exactly when it contradicts a line, and never rules out the real gift.
@@ -65,5 +65,6 @@ one can, you'll know the gift by the end of the last turn.
   side, and have to match in their text, styles, keys and pauses.
 - That each sentence, each remark in a hint and each reason means what its remark does. These are
   tried for every speaker and remark.
-- That the dealer finds a shelf at all, and doesn't favor one gift of your color.
+- That the dealer finds a shelf at all, and, in round 1, that it draws fairly between two gifts of
+  your color.
 - The keys, the pencil, finding the gift whose name you typed, and the stars.
