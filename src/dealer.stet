@@ -35,11 +35,7 @@ pub fn Level.next(self) -> Level? { Level.all.get(Int(self) + 1) }
 // No two gifts share a name, or both a color and a price. Otherwise one couldn't be typed, or
 // wouldn't be drawn.
 pub spec fn is_unambiguous(shelf: [Gift]) -> Bool {
-  every a in shelf {
-    every b in shelf {
-      if a.item == b.item or (a.color == b.color and a.price == b.price) { a == b }
-    }
-  }
+  shelf.all_distinct(gift => gift.item) and shelf.all_distinct(gift => (gift.color, gift.price))
 }
 
 fn grid(shape: Shape) -> List<(Color, Price)> {
