@@ -1,6 +1,7 @@
 // The levels, and how a shelf is dealt for each.
 import random { Rng }
 import ./gifts { Color, Gift, Item, Price, Wrapping }
+import ./logic { would_know }
 import ./round { Round }
 import ./solver { is_solvable }
 import ./talk { Party, Talk }
@@ -81,6 +82,9 @@ pub fn deal(level: Level, edit rng: Rng) -> Round {
   claim every gift in result.shelf {
     if gift.has(result.player_detail()) { solver.will_be_learned(result.talk, gift) }
   }
+
+  // A shelf that needed no talk would be solvable too.
+  claim not would_know(result.shelf, result.player_detail())
 
   shape = shape_of(level)
   loop {

@@ -15,6 +15,9 @@ import ./view
 claim never uses Round.name_gift except [App.name_gift]
 claim never uses App.name_gift except [view.name_input]
 
+// Every round that's played comes from the dealer, which has checked that it can be solved.
+claim never uses Round.new except [dealer.deal]
+
 type RoundNumber = Int where 1 <= it <= Level.all.size, "must be from 1 to 6"
 
 // Work out which gift it is, from what your twin doesn't know.
