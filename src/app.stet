@@ -54,6 +54,14 @@ table explain(refusal: Refusal) -> Str {
 }
 
 pub fn App.say(edit self, remark: Remark) {
+  // The remark is spoken unless the round refuses it.
+  claim if (old @round).refusal(remark) is none {
+    @round.history.size == old @round.history.size + 1
+      and @round.history.last()?.line.remark == remark
+  } else {
+    identical(@round, old @round)
+  }
+
   @notice.clear()
   @round.say(remark) catch refusal {
     @notice = explain(refusal)
@@ -85,6 +93,17 @@ pub fn App.enter(edit self, take phase: Phase) {
 
 // A slip of the fingers costs nothing, but the first real name ends the round.
 pub fn App.name_gift(edit self, typed: Str) {
+  // The verdict is on the gift whose whole name was typed, and any other text ends nothing.
+  claim identical(@round, old @round)
+  claim if @round.shelf.any(gift => gift.item.name == typed.trim().lower_ascii()) {
+    @phase is :replay(ending, _)
+      and ending.named.item.name == typed.trim().lower_ascii()
+      and @round.shelf.has(ending.named)
+      and ending == @round.name_gift(ending.named)
+  } else {
+    @phase == old @phase
+  }
+
   name = typed.trim().lower_ascii()
   named = @round.shelf.first_where(gift => gift.item.name == name) else {
     @notice = "No gift on the shelf has that name."
@@ -107,6 +126,15 @@ pub fn App.shows_deductions(self) -> Bool { @level.is_guided or @phase is :repla
 
 // Only a deduction leads on to the next level. Otherwise this one is dealt again.
 pub fn App.move_on(edit self) {
+  claim if (old @phase) is :replay(ending, _) and ending.verdict is :deduced {
+    match (old @level).next() {
+      some(level) => @level == level and @phase is :talking
+      none => @phase is :finished
+    }
+  } else {
+    @level == old @level and @scores == old @scores and (@phase is :talking or @phase == old @phase)
+  }
+
   :replay(ending, _) = @phase else return
   if ending.verdict is not :deduced {
     self = start(@level, @rng, @scores)
