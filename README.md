@@ -24,6 +24,7 @@ hold the pencil.
 | Enter | Name the gift. You get one try |
 | Arrows, Space | Move the pencil, and cross a gift out or bring it back |
 | ← → | Step through the replay |
+| ↑ ↓ | In the replay, scroll what everyone could deduce, if it doesn't fit |
 | Page Up, Page Down | Scroll the conversation |
 | h, ?, q | Take a hint, read the rules, quit |
 
@@ -60,7 +61,7 @@ one can, you'll know the gift by the end of the last turn.
 - That the screen tells the truth. A test player reads the shelf, the header and the sentences from
   the screen, and plays every round with a slow, separate model of a listener. The crosses, reasons,
   hints, verdict and replay have to agree with that model. It plays several shelves of each round,
-  at 80 by 24. On smaller screens, it's only tested that nothing panics.
+  at 80 by 24. On smaller screens, it's only tested that nothing panics and that the replay scrolls.
 - That the screen doesn't give the gift away. Games that you can't yet tell apart are played side by
   side, and have to match in their text, styles, keys and pauses.
 - That each sentence, each remark in a hint and each reason means what its remark does. These are

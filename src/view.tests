@@ -1,5 +1,5 @@
 import ./dealer { Level }
-import ./driver { Game, left, page_up, right }
+import ./driver { Game, down, left, page_up, right, up }
 import ./reader
 
 test "the twin answers after a pause, and can't be interrupted" {
@@ -115,6 +115,17 @@ test "the replay stops at both ends" {
   lines = game.app.round.history.size
   expect game.press(right.repeat(20)).contains("after line {lines} of {lines}")
   expect game.press(left.repeat(20)).contains("at the start")
+}
+
+test "on a short screen, Down and Up scroll to everyone's deductions" {
+  var game = Game.new(:whole_shop)
+  game.session.resize((80, 20))
+  (top, bottom) = ("You, knowing purple:", "yoyo, watch, hat or robot")
+  first = game.press("\rhat\r")
+  expect first.contains(top) and not first.contains(bottom)
+  scrolled = game.press(down)
+  expect scrolled.contains(bottom) and not scrolled.contains(top)
+  expect game.press(up) == first
 }
 
 test "the rules hold up the conversation until they're closed" {
