@@ -41,14 +41,15 @@ don't rule out a panic.
 - The game rules a gift out exactly when it contradicts a line, and never rules out the real gift.
   That holds after each line, so it covers the replay too.
 - Everybody speaks once in a turn, in order, and the talk ends exactly at the round's turn limit.
-- No two gifts on a shelf share a name, or both a color and a price.
-- Naming a gift wins exactly when it's the only one of your color that's left.
+- No two gifts on a shelf share a name, or both a color and a price. At least two have your color.
+- Only a gift's whole name counts as your try, and that's the gift that is judged. It wins exactly
+  when it's the only one of your color that's left, and only a win leads on to the next round.
 - Take two games that differ only in which gift of your color is real. They still differ only in
   that after a hint, a remark of yours, a refusal or a name that doesn't end the round, and after a
   reply that's the same line in both.
 
 The compiler also checks that the function which reveals the gift is reached only from the box where
-you type a name.
+you type a name, and that every round comes from the dealer.
 
 ## What's checked on every deal
 
@@ -61,11 +62,12 @@ one can, you'll know the gift by the end of the last turn.
 - That the screen tells the truth. A test player reads the shelf, the header and the sentences from
   the screen, and plays every round with a slow, separate model of a listener. The crosses, reasons,
   hints, verdict and replay have to agree with that model. It plays several shelves of each round,
-  at 80 by 24. On smaller screens, it's only tested that nothing panics and that the replay scrolls.
+  at 80 by 24. On smaller screens, it's only tested that nothing panics and that the replay
+  scrolls.
 - That the screen doesn't give the gift away. Games that you can't yet tell apart are played side by
   side, and have to match in their text, styles, keys and pauses.
 - That each sentence, each remark in a hint and each reason means what its remark does. These are
   tried for every speaker and remark.
 - That the dealer finds a shelf at all, and, in round 1, that it draws fairly between two gifts of
   your color.
-- The keys, the pencil, finding the gift whose name you typed, and the stars.
+- The keys, the pencil, the stars, and that a lost round gets a new shelf.
