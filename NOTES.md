@@ -5,7 +5,18 @@
   which has to be "I don't know", and it's about what the speaker knew before hearing that line.
 - **How well must you play for a shelf to be solvable?** Here it's enough that each of your remarks
   rules out some gift, whenever one can. You never have to find a best remark, but a wasted turn can
-  lose the round.
+  lose the round. Saying "I don't know" until you do know loses about a third of round 1's shelves
+  (`--seed 0` is one) and half of round 6's. The dealer could insist that this wins too.
+- **May you reason from which remark the twin chose?** Here you may not. The twin prefers its remarks
+  in a fixed order, so a player who learns it can be sure of the gift early, on up to a quarter of a
+  round's shelves, and is told that it was a lucky guess. The twin could choose at random.
+- **Should a small terminal be refused?** Here the game goes on, and marks what it cuts with "…".
+  Round 6 loses remarks from the menu below 23 rows, and gifts from the shelf below 16, so you can
+  reason from half a shelf. It could ask for a larger window.
+- **Should q ask before it quits?** Here it doesn't. If you type "quilt" without first pressing
+  Enter, the game ends and its stars are lost, and "hat" or "watch" takes a hint.
+- **Should a new line bring the conversation back to its end?** Here it stays where you scrolled it,
+  even when you speak or step through the replay, so the latest lines can be out of sight.
 
 ## Rules that must always hold
 1. Nobody lies: not my twin, not my cousin, and not I.
