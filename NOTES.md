@@ -1,23 +1,5 @@
 # Notes
 
-## Open questions
-- **What does "I knew you didn't know" look back to?** Here it answers the line just before it,
-  which has to be "I don't know", and it's about what the speaker knew before hearing that line.
-- **How well must you play for a shelf to be solvable?** Here it's enough that each of your remarks
-  rules out some gift, whenever one can. You never have to find a best remark, but a wasted turn can
-  lose the round. Saying "I don't know" until you do know loses about a third of round 1's shelves
-  (`--seed 0` is one) and half of round 6's. The dealer could insist that this wins too.
-- **May you reason from which remark the twin chose?** Here you may not. The twin prefers its remarks
-  in a fixed order, so a player who learns it can be sure of the gift early, on up to a quarter of a
-  round's shelves, and is told that it was a lucky guess. The twin could choose at random.
-- **Should a small terminal be refused?** Here the game goes on, and marks what it cuts with "…".
-  Round 6 loses remarks from the menu below 23 rows, and gifts from the shelf below 16, so you can
-  reason from half a shelf. It could ask for a larger window.
-- **Should q ask before it quits?** Here it doesn't. If you type "quilt" without first pressing
-  Enter, the game ends and its stars are lost, and "hat" or "watch" takes a hint.
-- **Should a new line bring the conversation back to its end?** Here it stays where you scrolled it,
-  even when you speak or step through the replay, so the latest lines can be out of sight.
-
 ## Rules that must always hold
 1. Nobody lies: not my twin, not my cousin, and not I.
 2. My twin and my cousin don't peek. What each says depends only on their own detail, the shelf and
@@ -26,6 +8,10 @@
 4. The real gift is never crossed out, so if I reason correctly I name the right one.
 5. Every shelf that I'm dealt can be solved within the turn limit, whichever gift of my color it is.
 6. The game doesn't give the gift away. A hint or a refusal tells me only what I could have deduced.
+7. In round 1, once I've used both turns I can always deduce the gift, whatever true things I said.
+8. Typing a gift's name outside the name box never ends my game, takes a hint or costs a star.
+9. The game never moves on while the window is too small, and otherwise it shows the whole shelf
+   and, on my turn, every remark.
 
 ## Other rules
 - In one turn everybody speaks once: you, then the twin, then the cousin. Round 1 has two turns,
@@ -37,6 +23,19 @@
 - A round is worth three stars. Any number of hints costs one, and any number of untrue remarks
   another. Nothing is saved between runs.
 - A hint suggests what to do, and replaces your pencil marks with the right ones.
-- Listeners learn only from what a remark says, and not from the speaker's choice of that remark.
+- "I knew you didn't know" answers only the line just before it, which has to be "I don't know". It's
+  about what the speaker knew before hearing that line.
+- You may reason from what a remark says, but not from why the speaker chose it. The same goes for
+  the twin and the cousin.
 - The twin and the cousin make a remark that rules out a gift whenever they can.
 - At least two gifts have your color, and no two gifts share both a color and a price.
+- Every round starts unsolved. In rounds 2 to 6 it's enough that each of your remarks rules out a
+  gift whenever one can, but a wasted turn can lose.
+- While the window is under 80 by 23, only Ctrl-C works. Marks, a half-typed name, a question and
+  the scrolling are kept, and whoever was thinking starts their pause again afterward.
+- q and h ask first, and act only if the very next key is the same one. Any other key, or a paste,
+  withdraws the question and then does what it always does. A reply leaves it standing.
+- The h that ends "watch" asks, but an h straight after it only asks again, since it may begin "hat"
+  (rule 8). After a q or an h that ended no name, the same key is always the answer.
+- The conversation returns to its end when anybody speaks or the replay moves a step. Otherwise it
+  stays where you scrolled it.
