@@ -3,7 +3,7 @@ import random { Rng }
 import ./gifts { Color, Gift, Item, Price, Wrapping }
 import ./logic { would_know }
 import ./round { Round }
-import ./solver { is_solvable }
+import ./solver { Play, is_solvable }
 import ./talk { Party, Talk }
 
 // In a guided level the game crosses gifts out. In the others the player does.
@@ -27,6 +27,11 @@ table shape_of(level: Level) -> Shape {
   :cousin_visits => Shape { colors: 4, prices: 4, gifts: 10, choices: 3, depth: 2 }
   :three_heads   => Shape { colors: 4, prices: 5, gifts: 12, choices: 3, depth: 2 }
   :whole_shop    => Shape { colors: 5, prices: 5, gifts: 15, choices: 4, depth: 2 }
+}
+
+// The play that has to be enough to win. Only the first level forgives a wasted turn.
+fn Level.play(self) -> Play {
+  if self is :first_words { :careless } else { :careful }
 }
 
 pub fn Level.number(self) -> Int { Int(self) + 1 }
@@ -78,9 +83,16 @@ fn random_shelf(shape: Shape, edit rng: Rng) -> List<Gift> {
 pub fn deal(level: Level, edit rng: Rng) -> Round {
   claim result.talk.party == level.party and result.turn_limit == level.turns
   claim result.history.is_empty() and is_unambiguous(result.shelf)
-  claim result.talk.turns_left == level.turns and result.is_on_track()
+  claim result.talk.turns_left == level.turns and result.is_on_track(:careful)
   claim every gift in result.shelf {
-    if gift.has(result.player_detail()) { solver.will_be_learned(result.talk, gift) }
+    if gift.has(result.player_detail()) { solver.will_be_learned(result.talk, gift, :careful) }
+  }
+
+  // In round 1 any true remarks will do, whichever gift of the player's color it is.
+  claim if level is :first_words {
+    result.is_on_track(:careless) and every gift in result.shelf {
+      if gift.has(result.player_detail()) { solver.will_be_learned(result.talk, gift, :careless) }
+    }
   }
 
   // A shelf that needed no talk would be solvable too.
@@ -93,8 +105,12 @@ pub fn deal(level: Level, edit rng: Rng) -> Round {
     hurried = Talk.new(level.party, shelf, shape.depth - 1)
     choices = opening.clues.candidates(:color(Color.all[rng.below(shape.colors)]))
     if choices.size >= shape.choices
-        and choices.all(gift => is_solvable(opening, gift))
-        and not choices.any(gift => is_solvable(hurried, gift)) {
+        and choices.all(gift => is_solvable(opening, gift, level.play()))
+        and not choices.any(gift => is_solvable(hurried, gift, :careful)) {
+      prove every gift in choices { solver.will_be_learned(opening, gift, :careful) } by {
+        solver.care_does_no_harm(opening, gift)
+      }
+
       return Round.new(opening, choices[rng.below(choices.size)])
     }
   }

@@ -1,4 +1,5 @@
 import ./listener { listen }
+import ./samples { names }
 
 test "every level deals a full shelf, with no name or place used twice" {
   level = each(Level.all)
@@ -28,6 +29,49 @@ test "useful remarks win every level, and a slow listener agrees after each line
 
   [gift] = round.talk.clues.candidates(round.player_detail()) else panic("it isn't settled")
   expect round.name_gift(gift).verdict == :deduced
+}
+
+// Tries every remark on each turn, and has the slow listener judge each conversation that results.
+fn expect_every_talk_to_settle(take round: Round, gift: Gift) {
+  while round.is_computers_turn() { round.hear_reply() }
+  if round.talk.is_over() {
+    left = listen(round.shelf, round.history.map(spoken => spoken.line))
+    expect left.filter(other => other.color == gift.color) == [gift]
+    return
+  }
+
+  for remark in round.talk.party.remarks(:player) {
+    var next = copy round
+    next.say(remark) catch _ { continue }
+    expect_every_talk_to_settle(next, gift)
+  }
+}
+
+test "round 1 starts unsolved, and any true remarks settle any gift of your color" {
+  set_time_limit(120s)
+  var rng = random.new(each(0..40))
+  round = deal(:first_words, edit rng)
+  choices = round.talk.clues.candidates(round.player_detail())
+  expect choices.size >= 2
+  for gift in choices {
+    expect_every_talk_to_settle(Round.new(round.talk, gift), gift)
+  }
+}
+
+test "a seed starts rounds 2 to 6 on the shelves that it always has" {
+  dealt = Level.all[1..].map(level => {
+    var rng = random.new(1)
+    round = deal(level, edit rng)
+    "{round.name_gift(round.shelf[0]).gift.item.name}: {names(round.shelf)}"
+  })
+
+  expect dealt == [
+    "oboe: apron oboe jigsaw vase easel teapot puppet drum banjo mug",
+    "teapot: scarf watch mug hat oboe atlas clock yoyo candle puppet teapot lamp",
+    "hat: oboe robot scarf quilt puppet mug atlas jigsaw easel hat",
+    "flute: jigsaw watch flute robot drum mug candle oboe lamp apron yoyo quilt",
+    "robot: apron teapot flute yoyo watch lamp puppet mug candle quilt atlas kite hat robot vase",
+  ]
 }
 
 expect Level.all.map(level => level.turns) == [2, 3, 3, 3, 3, 4]

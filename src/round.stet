@@ -2,7 +2,7 @@
 // gift until the player has named one.
 import ./gifts { Detail, Gift, Person }
 import ./logic { Clues, Line, Remark, contradicts, is_truthful, would_be_sure, would_know }
-import ./solver { knowledge_lasts, will_be_learned }
+import ./solver { Play, knowledge_lasts, will_be_learned }
 import ./talk { Party, Talk, choose_remark, useful_remarks }
 
 // A line, with what everyone knew when it was spoken.
@@ -81,8 +81,8 @@ pub fn Round.new(opening: Talk, secret: Gift) -> Round {
   }
 }
 
-// Useful remarks from here on will get the player to the gift in time.
-pub spec fn Round.is_on_track(self) -> Bool { will_be_learned(@talk, @secret) }
+// This kind of play from here on will get the player to the gift in time.
+pub spec fn Round.is_on_track(self, play: Play) -> Bool { will_be_learned(@talk, @secret, play) }
 
 pub fn Round.useful_remarks(self) -> List<Remark> {
   useful_remarks(@talk.party, @talk.clues, :player, @player_detail())
@@ -178,7 +178,14 @@ pub fn Round.say(edit self, remark: Remark) {
     @follows(old self) and @history.last()?.line.remark == remark
   }
 
-  claim if (old self).is_on_track() and (old self).useful_remarks().has(remark) { @is_on_track() }
+  claim if (old self).is_on_track(:careful) and (old self).useful_remarks().has(remark) {
+    @is_on_track(:careful)
+  }
+
+  // On a shelf that forgives careless play, nothing on the menu can spoil the round.
+  claim if (old self).is_on_track(:careless) and @talk.party.allows(:player, remark) {
+    @is_on_track(:careless)
+  }
 
   if @refusal(remark) is some(reason) { fail reason }
   @record(remark)
@@ -188,7 +195,9 @@ pub fn Round.say(edit self, remark: Remark) {
 pub fn Round.hear_reply(edit self) {
   require @is_computers_turn()
   claim @follows(old self)
-  claim if (old self).is_on_track() { @is_on_track() }
+  claim every play: Play {
+    if (old self).is_on_track(play) { @is_on_track(play) }
+  }
 
   @record(choose_remark(@talk.party, @talk.clues, @talk.speaker, @secret.detail(@talk.speaker)))
 }
@@ -264,8 +273,8 @@ pub proof fn ends_at_the_turn_limit(round: Round) {
 }
 
 // A player who stays on track has only one gift of their color left at the end, and it wins.
-pub proof fn on_track_wins(round: Round, gift: Gift) {
-  require round.is_on_track() and round.talk.is_over()
+pub proof fn on_track_wins(round: Round, gift: Gift, play: Play) {
+  require round.is_on_track(play) and round.talk.is_over()
   require round.talk.clues.possible.has(gift) and gift.has(round.player_detail())
 
   claim round.name_gift(gift).verdict is :deduced

@@ -13,19 +13,19 @@ test "a gift that takes a turn to learn can't be solved in none" {
     Gift { item: :lamp, color: :green, price: :twenty },
   ]
   gift = each(kite, mug)
-  expect not is_solvable(Talk.new(:twins, shelf, 0), gift)
-  expect is_solvable(Talk.new(:twins, shelf, 1), gift)
+  expect not is_solvable(Talk.new(:twins, shelf, 0), gift, :careful)
+  expect is_solvable(Talk.new(:twins, shelf, 1), gift, :careful)
 }
 
 test "a shelf on which every gift looks alike takes a cousin to solve" {
   shelf = [kite, mug, hat, vase]
-  expect not is_solvable(Talk.new(:twins, shelf, 4), kite)
-  expect not is_solvable(Talk.new(:twins, shelf, 4), mug)
+  expect not is_solvable(Talk.new(:twins, shelf, 4), kite, :careful)
+  expect not is_solvable(Talk.new(:twins, shelf, 4), mug, :careful)
 
   wrapped = [kite, mug, Gift { ..hat, wrapping: :checks }, vase]
-  expect is_solvable(Talk.new(:with_cousin, wrapped, 1), kite)
+  expect is_solvable(Talk.new(:with_cousin, wrapped, 1), kite, :careful)
 }
 
 test "a shelf isn't solvable if a useful remark tells the twin everything, and you nothing" {
-  expect not is_solvable(Talk.new(:twins, [kite, mug, hat], 4), kite)
+  expect not is_solvable(Talk.new(:twins, [kite, mug, hat], 4), kite, :careful)
 }

@@ -79,6 +79,14 @@ pub spec fn is_useful(party: Party, clues: Clues, line: Line, detail: Detail) ->
     })
 }
 
+pub fn true_remarks(party: Party, clues: Clues, speaker: Person, detail: Detail) -> List<Remark> {
+  claim every remark: Remark {
+    result.has(remark) == (party.allows(speaker, remark) and is_truthful(clues, remark, detail))
+  }
+
+  party.remarks(speaker).filter(remark => clues.is_true(remark, detail))
+}
+
 // Lists the true remarks that rule out a gift, or all the true ones if none of them does.
 pub fn useful_remarks(party: Party, clues: Clues, speaker: Person, detail: Detail) -> List<Remark> {
   claim result.size > 0
@@ -88,7 +96,7 @@ pub fn useful_remarks(party: Party, clues: Clues, speaker: Person, detail: Detai
 
   claim every remark in result { is_truthful(clues, remark, detail) }
 
-  truths = party.remarks(speaker).filter(remark => clues.is_true(remark, detail))
+  truths = true_remarks(party, clues, speaker, detail)
   useful = truths.filter(remark => rules_something_out(clues, Line { speaker, remark }))
   if useful.is_empty() { truths } else { useful }
 }

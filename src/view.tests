@@ -60,7 +60,7 @@ test "every gift and every remark fits on 80 by 24, to the last turn" {
 test "a guided round crosses gifts out and says why, and the others leave that to the player" {
   var guided = Game.new(:first_words), unguided = Game.new(:own_pencil)
   screen = guided.press("1")
-  expect screen.contains("vase ×1") and screen.contains("× vase")
+  expect screen.contains("jigsaw ×1") and screen.contains("× jigsaw")
   expect screen.contains("Line 1: Out goes each gift that was the only one left of its color.")
   unguided.take_turn()
   expect not unguided.press("").contains("×")

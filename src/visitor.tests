@@ -186,6 +186,22 @@ test "a careful visitor wins every level from the screen alone" {
   expect game.press("\r{gift.item.name}\r").contains("Yes, it's the {gift.item.name}!")
 }
 
+test "a beginner who only says whether they know wins round 1" {
+  var game = Game.new(:first_words, 0)
+  var visitor = Visitor.new(game.frame())
+  for _ in 0..2 {
+    _ = game.press(if visitor.candidates().size > 1 { "1" } else { "2" })
+    visitor.hear_last_line(game.frame())
+    game.wait_for_reply()
+    visitor.hear_last_line(game.frame())
+  }
+
+  expect game.press("").contains("No turns left")
+  [gift] = visitor.candidates() else panic("it isn't settled")
+  screen = game.press("\r{gift.item.name}\r")
+  expect screen.contains("Yes, it's the") and screen.contains("★★★")
+}
+
 test "a hint's marks and advice are what the visitor could have worked out" {
   set_time_limit(120s)
   seed = each(0..4)
