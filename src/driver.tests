@@ -13,6 +13,7 @@ pub const left = "\x1b[D"
 pub const page_up = "\x1b[5~"
 pub const page_down = "\x1b[6~"
 pub const escape = "\x1b"
+pub const wheel_up = "\x1b[<64;10;15M"  // over the conversation
 
 pub data Game { app: App, session: ui.Session }
 
@@ -30,6 +31,12 @@ pub fn Game.frame(edit self) -> tui.Frame {
 // Returns the text on the screen after these keys are typed.
 pub fn Game.press(edit self, keys: Str) -> Text {
   @session.send_keys(keys, uses_alt: false)
+  @frame().text()
+}
+
+// Returns the text on the screen once the window has this size.
+pub fn Game.resize(edit self, columns: Int, rows: Int) -> Text {
+  @session.resize((columns, rows))
   @frame().text()
 }
 

@@ -1,4 +1,4 @@
-// The two screens that are only read: the rules, and the final score.
+// The screens that are only read: the rules, the final score, and the request for a larger window.
 import extra/term_ui as ui
 import extra/tui { Style }
 import ./app { Score, max_stars }
@@ -65,4 +65,10 @@ pub fn finale(scores: [Score]) {
 
     ui.label("You earned {scores.sum(score => score.stars)} of {scores.size * max_stars} stars.")
   })
+}
+
+// The sizes are (columns, rows). It's one paragraph, so that a tiny window shows all that it can.
+pub fn too_small(needed: (Size, Size), actual: (Size, Size)) {
+  sizes = "It needs {needed.0} by {needed.1}, and is {actual.0} by {actual.1}."
+  ui.text("The window is too small. {sizes} Ctrl-C quits.")
 }

@@ -14,6 +14,10 @@ import ./wording
 const thinking_time = 1500ms
 const side_width = 35
 
+// The smallest window that shows round 6's whole shelf and every remark.
+const min_columns = 80
+const min_rows = 23
+
 const arrows: [(tui.Key, Direction); 4] = [
   (:left, :left),
   (:right, :right),
@@ -27,6 +31,31 @@ const accent = Style { color: :cyan, bold: true }
 
 // This runs again after every key or timer, so it changes the state only inside handlers.
 pub fn show(edit app: App) {
+  ui.with_size((columns, rows) => {
+    fits = columns >= min_columns and rows >= min_rows
+    if not fits {
+      ui.intercept_keys(event => event is not :key(:char('c'), :ctrl))
+      pages.too_small(needed: (min_columns, min_rows), actual: (columns, rows))
+    }
+
+    visible_if(fits, () => current_screen(edit app))
+    if fits { reply_timer(edit app) }
+  })
+}
+
+// A widget that isn't drawn forgets its cursor and its scrolling, so this draws it with no height.
+fn visible_if(is_visible: Bool, content: fn()) {
+  ui.column(height: if is_visible { :fill } else { :fixed(0) }, content)
+}
+
+fn reply_timer(edit app: App) {
+  if app.is_reading_rules or app.phase is not :talking { return }
+  if app.round.is_computers_turn() and ui.after("reply {app.round.history.size}", thinking_time) {
+    app.hear_reply()
+  }
+}
+
+fn current_screen(edit app: App) {
   if app.is_reading_rules {
     pages.rules()
     if ui.is_pressed(:enter, help: "play") or ui.is_pressed(:escape) {
@@ -174,9 +203,6 @@ fn remark_menu(edit app: App) {
   if ui.is_pressed(:enter, help: "name the gift") { app.enter(:naming("")) }
   if not app.level.is_guided { pencil_keys(edit app) }
   if ui.is_pressed(:char('h'), help: "hint") { app.take_hint() }
-  if app.round.is_computers_turn() and ui.after("reply {app.round.history.size}", thinking_time) {
-    app.hear_reply()
-  }
 }
 
 fn name_input(edit app: App) {

@@ -118,10 +118,11 @@ test "the replay stops at both ends" {
 }
 
 test "on a short screen, Down and Up scroll to everyone's deductions" {
-  var game = Game.new(:whole_shop)
-  game.session.resize((80, 20))
-  (top, bottom) = ("You, knowing purple:", "yoyo, watch, hat or robot")
-  first = game.press("\rhat\r")
+  // Few shelves have so many gifts in one wrapping that the deductions don't fit.
+  var game = Game.new(:whole_shop, 758)
+  game.session.resize((80, 23))
+  (top, bottom) = ("You, knowing purple:", "││ vase")
+  first = game.press("\rclock\r")
   expect first.contains(top) and not first.contains(bottom)
   scrolled = game.press(down)
   expect scrolled.contains(bottom) and not scrolled.contains(top)
@@ -176,7 +177,8 @@ test "Page Up brings back the first line of a long conversation" {
 test "any keys can be pressed on a screen of any size" (choices: [u8; 30], columns: u8, rows: u8) {
   set_time_limit(120s)
   var game = Game.new(:three_heads, Int(choices[0]))
-  game.session.resize((Int(columns), Int(rows)))
+  (more_columns, more_rows) = each((0, 0), (80, 23))  // Without these, most sizes take no keys.
+  game.session.resize((Int(columns) + more_columns, Int(rows) + more_rows))
   for choice in choices {
     events = game.session.active_events().filter(event => event is not :key(:char('q'), _))
     game.session.send_event(events[choice % events.size])

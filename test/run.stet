@@ -15,6 +15,11 @@ fn wait_for(terminal: net.Conn, edit screen: tui.Pane, text: Str) {
   }
 }
 
+fn resize(terminal: net.Conn, edit screen: tui.Pane, rows: tui.Dimension) {
+  if Exec.resize(terminal, rows, 80) is not :done { panic("its terminal can't be resized") }
+  screen.resize(80, rows)
+}
+
 fn main() {
   program = settings.program("PROGRAM") else panic("PROGRAM isn't set")
   options = exec.Start {
@@ -33,6 +38,14 @@ fn main() {
   terminal.add("\r".bytes)
   wait_for(terminal, edit screen, "Turn 1 of 2")
   terminal.add("1".bytes)
+  wait_for(terminal, edit screen, "Twin is thinking")
+
+  // The twin is still thinking after longer than its pause in a window that's too small.
+  resize(terminal, edit screen, 15)
+  wait_for(terminal, edit screen, "80 by 15")
+  _ = tasks.sleep(2s)
+  resize(terminal, edit screen, 24)
+  wait_for(terminal, edit screen, "Twin is thinking")
   wait_for(terminal, edit screen, "Turn 2 of 2")
   terminal.add("q".bytes)
 
