@@ -58,6 +58,7 @@ fn reply_timer(edit app: App) {
 fn current_screen(edit app: App) {
   if app.is_reading_rules {
     pages.rules()
+    visible_if(false, () => conversation(app))
     if ui.is_pressed(:enter, help: "play") or ui.is_pressed(:escape) {
       app.is_reading_rules = false
     }
@@ -84,7 +85,23 @@ fn current_screen(edit app: App) {
     if ui.is_pressed(:char('q'), help: "quit") { ui.quit() }
   }
 
-  ui.row(padding: (1, 0), () => ui.key_help())
+  footer(app)
+}
+
+fn footer(app: App) {
+  ui.row(() => {
+    ui.label(" ")
+
+    // With an entry each in the key help, these two wouldn't fit in the row.
+    if app.phase is :replay(_, _) and not app.is_reading_rules {
+      ui.styled_text(
+        [Run { text: "up/down", style: bold }, Run { text: " more  ", style: dim }],
+        wraps: false,
+      )
+    }
+
+    ui.key_help()
+  })
 }
 
 fn round_screen(edit app: App, side_panel: fn(edit App)) {
@@ -151,7 +168,10 @@ fn conversation(app: App) {
   round = app.round
   ui.panel("The conversation", width: :fill, () => {
     if app.lines_shown() == 0 { return ui.label(" Nobody has spoken yet.", style: dim) }
-    ui.scroll_list("lines", app.lines_shown(), follows_end: true, takes_focus: false, index => {
+
+    // A list with a new name starts at its end, so each line and each replay step comes into sight.
+    name = "{app.lines_shown()} lines"
+    ui.scroll_list(name, app.lines_shown(), follows_end: true, takes_focus: false, index => {
       line = round.history[index].line
       ui.styled_text([
         Run { text: "{index + 1} ".pad_start(3), style: dim },

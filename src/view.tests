@@ -1,5 +1,5 @@
 import ./dealer { Level }
-import ./driver { Game, down, left, page_up, right, up }
+import ./driver { Game, down, escape, left, page_down, page_up, right, up }
 import ./reader
 
 test "the twin answers after a pause, and can't be interrupted" {
@@ -172,6 +172,63 @@ test "Page Up brings back the first line of a long conversation" {
   to_replay_end = "\r{game.candidates()[0].item.name}\r{right.repeat(12)}"
   expect not game.press(each("", "\r", to_replay_end)).contains(" 1 You")
   expect game.press(page_up.repeat(5)).contains(" 1 You")
+}
+
+fn say_and_listen(edit game: Game, key: Str) {
+  _ = game.press(key)
+  while game.app.round.is_computers_turn() { game.wait_for_reply() }
+}
+
+// This is round 4's third turn, with more lines than fit, scrolled back to the first.
+fn scrolled_back() -> Game {
+  var game = Game.new(:cousin_visits, 3)
+  for _ in 0..2 { say_and_listen(edit game, "1") }
+  expect not game.press("").contains(" 1 You") and game.press(page_up).contains(" 1 You")
+  game
+}
+
+fn last_in_sight(edit game: Game) -> Int? { reader.conversation(game.frame()).last()?.number }
+
+test "the conversation returns to its end when anybody speaks" {
+  var game = scrolled_back()
+  _ = game.press("2")
+  expect reader.conversation(game.frame()).last()
+    == reader.Said { number: 7, speaker: :player, sentence: "I know.", ruled_out: "mug, oboe" }
+
+  for number in [8, 9] {
+    expect game.press(page_up).contains(" 1 You")
+    game.wait_for_reply()
+    expect last_in_sight(edit game) == number
+  }
+}
+
+test "the conversation returns to its end when the replay moves a step, and not when it can't" {
+  var game = scrolled_back()
+  say_and_listen(edit game, "2")
+  expect game.press("\rkite\r{right.repeat(7)}").contains("after line 7 of 9")
+  for (key, number) in [(right, 8), (left, 7), (right, 8), (right, 9)] {
+    expect game.press(page_up).contains(" 1 You")
+    _ = game.press(key)
+    expect last_in_sight(edit game) == number
+  }
+
+  scrolled = game.press(page_up)
+  expect game.press(right) == scrolled
+}
+
+test "nothing else moves the conversation" {
+  var game = scrolled_back()
+  lines = reader.conversation(game.frame())
+  _ = game.press(each("1", "hh", "x", "\r", "\rkit\r{escape}", "?\r", "?{page_down}\r"))
+  expect reader.conversation(game.frame()) == lines
+}
+
+test "the replay's key help lists every key on one row" {
+  var game = Game.new(:first_words)
+  screen = game.press("\r{game.real_gift().item.name}\r")
+  expect screen.lines()[23].trim()
+    == "up/down more  left back  right forward  enter try a new shelf  ? rules  q quit"
+  expect not game.press("?").contains("up/down")
 }
 
 test "any keys can be pressed on a screen of any size" (choices: [u8; 30], columns: u8, rows: u8) {
