@@ -5,6 +5,7 @@ import ./gifts { Gift }
 import ./hint
 import ./logic { Remark }
 import ./pencil { Pencil }
+import ./question { Question }
 import ./round { Refusal, Reveal, Round }
 import ./wording
 
@@ -26,6 +27,7 @@ pub data App {
   phase: Phase = :talking,
   // An answer to the player's last key.
   notice: Text = "",
+  question: Question = Question.new(),
   took_hint: Bool = false,
   tried_untruth: Bool = false,
   scores: List<Score>,

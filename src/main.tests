@@ -10,11 +10,11 @@ with Env = FakeEnv.new(),
   Stdout, Console = FakeStdout.new(),
   Terminal = FakeTerminal.new()
 
-test "q quits, and the terminal is put back" {
-  // If the q were lost, the program would rightly keep running.
+test "a second q quits, and the terminal is put back" {
+  // If a q were lost, the program would rightly keep running.
   run_as_written()
   Stdin.after(1s, "\r")
-  Stdin.after(2s, "q")
+  Stdin.after(2s, "qq")
   expect main() == 0 and Terminal.mode is :normal
   expect Stdout.out.contains("The shelf")
 }
@@ -42,7 +42,7 @@ test "--round and --seed choose the first shelf" {
   Env.arguments = ["--round", "6", "--seed", "1"]
   Stdin.after(1s, "\r")
   Stdin.after(2s, "\rrobot\r")
-  Stdin.after(3s, "q")
+  Stdin.after(3s, "qq")
   expect main() == 0
   expect Stdout.out.contains("Round 6") and Stdout.out.contains("A lucky guess! It's the robot")
 }

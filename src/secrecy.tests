@@ -72,7 +72,10 @@ fn Worlds.round(self) -> read Round { @games[0].app.round }
 
 // Does all that can be done without speaking or naming a gift.
 fn Worlds.fidget(edit self) {
-  for keys in [down, right, " ", "h", up, left, page_up, page_down, "?", escape] { @press(keys) }
+  for keys in [down, right, " ", "h", "h", "q", up, left, page_up, page_down, "?", escape] {
+    @press(keys)
+  }
+
   for keys in ["\r", "m", "\r", escape] { @press(keys) }
   for index, remark in @round().talk.party.remarks(:player) {
     if @round().refusal(remark) is not none { @press("{index + 1}") }

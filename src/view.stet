@@ -6,6 +6,7 @@ import ./gifts { Gift }
 import ./logic { Line }
 import ./pages
 import ./pencil { Direction }
+import ./question { Request }
 import ./round { Reveal, Round }
 import ./shelf_view { Mark }
 import ./wording
@@ -33,7 +34,9 @@ const accent = Style { color: :cyan, bold: true }
 pub fn show(edit app: App) {
   ui.with_size((columns, rows) => {
     fits = columns >= min_columns and rows >= min_rows
-    if not fits {
+    if fits {
+      watch_keys(edit app)
+    } else {
       ui.intercept_keys(event => event is not :key(:char('c'), :ctrl))
       pages.too_small(needed: (min_columns, min_rows), actual: (columns, rows))
     }
@@ -46,6 +49,24 @@ pub fn show(edit app: App) {
 // A widget that isn't drawn forgets its cursor and its scrolling, so this draws it with no height.
 fn visible_if(is_visible: Bool, content: fn()) {
   ui.column(height: if is_visible { :fill } else { :fixed(0) }, content)
+}
+
+// The question sees every key, even one with no use, which then goes on as usual.
+fn watch_keys(edit app: App) {
+  ui.intercept_keys(event => {
+    app.question.see_key(if event is :key(:char(letter), :plain) { letter } else { none })
+    false
+  })
+
+  // A key that term_ui has no name for, such as the middle of the keypad, comes only this way.
+  ui.on_event(event => {
+    if event is :unknown(_) { app.question.see_key(none) }
+    false
+  })
+}
+
+fn is_pressed_twice(edit app: App, request: Request) -> Bool {
+  ui.is_pressed(:char(request.key), help: request.name) and app.question.confirm(request)
 }
 
 fn reply_timer(edit app: App) {
@@ -82,7 +103,7 @@ fn current_screen(edit app: App) {
       app.is_reading_rules = true
     }
 
-    if ui.is_pressed(:char('q'), help: "quit") { ui.quit() }
+    if is_pressed_twice(edit app, :quit) { ui.quit() }
   }
 
   footer(app)
@@ -91,6 +112,11 @@ fn current_screen(edit app: App) {
 fn footer(app: App) {
   ui.row(() => {
     ui.label(" ")
+
+    // These two pages have no row of advice to ask in.
+    if (app.is_reading_rules or app.phase is :finished) and app.question.pending is some(request) {
+      return ask(app, request)
+    }
 
     // With an entry each in the key help, these two wouldn't fit in the row.
     if app.phase is :replay(_, _) and not app.is_reading_rules {
@@ -222,7 +248,7 @@ fn remark_menu(edit app: App) {
 
   if ui.is_pressed(:enter, help: "name the gift") { app.enter(:naming("")) }
   if not app.level.is_guided { pencil_keys(edit app) }
-  if ui.is_pressed(:char('h'), help: "hint") { app.take_hint() }
+  if is_pressed_twice(edit app, :hint) { app.take_hint() }
 }
 
 fn name_input(edit app: App) {
@@ -272,7 +298,22 @@ fn beliefs(round: Round, lines: Size, gift: Gift) {
   }
 }
 
+fn ask(app: App, request: Request) {
+  text = match request {
+    :quit => "Press q again to quit."
+    :hint if app.took_hint => "Press h again for a hint."
+    :hint => "Press h again for a hint. It costs a star."
+  }
+
+  ui.label(text, style: Style { color: :yellow, bold: true })
+}
+
 fn advice(app: App) {
+  if app.question.pending is some(request) {
+    ui.label(commentary(app))
+    return ask(app, request)
+  }
+
   if not app.notice.is_empty() { return ui.text(app.notice, style: Style { color: :yellow }) }
   ui.label(commentary(app))
   ui.label(prompt(app), style: bold)

@@ -76,14 +76,14 @@ test "Space crosses out the gift under the pencil, and brings it back" {
 
 test "a hint rubs out a wrong mark" {
   var game = Game.new(:own_pencil)
-  screen = game.press(" h")
+  screen = game.press(" hh")
   expect screen.contains("Try saying: I") and not screen.contains("×")
 }
 
 test "a hint says when to name the gift" {
   var game = Game.new(:first_words)
   while game.candidates().size > 1 { game.take_turn() }
-  expect game.press("h").contains("Name it!")
+  expect game.press("hh").contains("Name it!")
 }
 
 test "the replay shows what each person could deduce after each line" {
@@ -140,7 +140,7 @@ test "the rules hold up the conversation until they're closed" {
 test "hints cost one star, untruths another, and a guess all of them" {
   var game = Game.new(:first_words)
   expect game.press("3").contains("★★★")
-  expect game.press("hh").contains("★★☆")
+  expect game.press("hhhh").contains("★★☆")
   expect game.press("22").contains("★☆☆")
   expect game.press("\r{game.candidates()[0].item.name}\r").contains("☆☆☆")
   expect game.press("\r").contains("★★★")
@@ -148,7 +148,7 @@ test "hints cost one star, untruths another, and a guess all of them" {
 
 test "six deductions finish the game" {
   var game = Game.new(:first_words)
-  _ = game.press("h")
+  _ = game.press("hh")
   var unwrapped = List<Gift>()
   for _ in Level.all {
     unwrapped.push(game.real_gift())

@@ -207,7 +207,7 @@ test "a hint's marks and advice are what the visitor could have worked out" {
   seed = each(0..4)
   var played = Game.new(each(Level.all), seed)
   _ = talk(edit played, :careless, seed, (edit game, visitor) => {
-    screen = game.press(" h")
+    screen = game.press(" hh")
     frame = game.frame()
     kept = reader.shelf(frame).filter(drawn => drawn.tag.is_empty())
     expect kept.map(drawn => drawn.gift) == visitor.left()

@@ -48,6 +48,8 @@ fn main() {
   wait_for(terminal, edit screen, "Twin is thinking")
   wait_for(terminal, edit screen, "Turn 2 of 2")
   terminal.add("q".bytes)
+  wait_for(terminal, edit screen, "Press q again to quit.")
+  terminal.add("q".bytes)
 
   // Read to the end, since it can't end while the terminal's buffer is full.
   while tasks.limit_waits(10s, () => terminal.next()) is not none {}

@@ -1,0 +1,41 @@
+// Quitting and taking a hint ask first, so that a name typed outside the name box does neither.
+import ./gifts { Item }
+
+pub table Request | key: Char {
+  quit            | 'q'
+  hint            | 'h'
+}
+
+const longest_name = Item.all.map(item => item.name.size).max() else 0
+
+pub type Question {
+  // What the player has been asked to confirm.
+  pub readonly pending: Request? = none,
+  last_letters: Text = "",
+}
+
+pub fn Question.new() -> Question { Question {} }
+
+// Every key comes here before it does anything. `letter` is none for a key such as Enter.
+pub fn Question.see_key(edit self, letter: Char?) {
+  // No question outlasts any key but its own.
+  claim if @pending is some(request) { old @pending == request and letter == request.key }
+
+  // "watch" ends with the letter that begins "hat", so the key after a name is never an answer.
+  follows_name = Item.all.any(item => @last_letters.ends_with(item.name))
+  if follows_name or letter != @pending?.key { @pending = none }
+  @last_letters = match letter {
+    some(typed) => "{@last_letters}{typed.lower_ascii()}".last_bytes(longest_name)
+    none => ""
+  }
+}
+
+// Returns true if this is the answer to the same request. Otherwise it asks.
+pub fn Question.confirm(edit self, request: Request) -> Bool {
+  claim result == (old @pending == request)
+  claim if result { @pending is none } else { @pending == request }
+
+  is_answer = @pending == request
+  @pending = if is_answer { none } else { request }
+  is_answer
+}

@@ -1,0 +1,117 @@
+import ./driver { Game, escape, wheel_up }
+import ./reader
+
+const asks_to_quit = "Press q again to quit."
+const asks_for_hint = "Press h again for a hint."
+
+test "no name confirms anything, even straight after another" {
+  for first in Item.all {
+    for second in Item.all {
+      var question = Question.new()
+      for letter in "{first.name}{second.name}".chars {
+        question.see_key(letter)
+        for request in Request.all {
+          if letter == request.key { expect not question.confirm(request) }
+        }
+      }
+    }
+  }
+}
+
+test "names that are typed outside the name box cost nothing" {
+  var game = Game.new(:whole_shop)
+  screen = game.press(each("quiltquilthatwatch", "watchhat", "Watchhat") + "\r")
+  expect game.app.phase == :naming("") and not game.session.has_quit()
+  expect screen.contains("★★★") and not screen.contains("again")
+}
+
+test "h and q ask first, and h says when it would cost a star" {
+  var game = Game.new(:whole_shop)
+  var screen = game.press("h")
+  expect screen.contains("{asks_for_hint} It costs a star.") and screen.contains("★★★")
+  screen = game.press("h")
+  expect screen.contains("Try saying: I don't know.") and screen.contains("★★☆")
+  expect not screen.contains("again")
+  screen = game.press("h")
+  expect screen.contains(asks_for_hint) and not screen.contains("It costs a star.")
+  screen = game.press("q")
+  expect screen.contains(asks_to_quit) and not screen.contains(asks_for_hint)
+  expect not game.session.has_quit()
+  _ = game.press("q")
+  expect game.session.has_quit()
+}
+
+test "a hint can still be had after typing watch" {
+  var game = Game.new(:whole_shop)
+  expect game.press("watch").contains(asks_for_hint) and game.press("h").contains(asks_for_hint)
+  expect game.press("h").contains("Try saying")
+}
+
+test "any other key withdraws the question, and does what it always does" {
+  var asked = Game.new(:own_pencil), plain = Game.new(:own_pencil)
+  key = each("q", "h")
+  _ = asked.press(key)
+
+  // The last five are Down, Page Up, F5, the middle of the keypad, and a paste.
+  other = each(
+    "x",
+    "Q",
+    "H",
+    "é",
+    "1",
+    "2",
+    " ",
+    "?",
+    "\r",
+    "\t",
+    "\x11",
+    "\x0c",
+    escape,
+    "\x1b[B",
+    "\x1b[5~",
+    "\x1b[15~",
+    "\x1b[E",
+    "\x1b[200~{key}\x1b[201~",
+  )
+  expect asked.press(other) == plain.press(other)
+  expect asked.press(key) == plain.press(key)
+  expect not asked.session.has_quit() and not asked.app.took_hint
+}
+
+test "replies, the wheel and a small window leave the question standing" {
+  var game = Game.new(:cousin_visits, 3)
+  _ = game.press("1q")
+  for number in [2, 3] {
+    game.wait_for_reply()
+    expect game.press(wheel_up).contains(asks_to_quit)
+    expect reader.commentary(game.frame()).starts_with("Line {number}")
+  }
+
+  _ = game.resize(80, 15)
+  _ = game.press("xq")
+  expect game.resize(80, 24).contains(asks_to_quit) and not game.session.has_quit()
+  _ = game.press("q")
+  expect game.session.has_quit()
+}
+
+test "q asks in the replay, the rules and the finale, where h has no use" {
+  var game = Game.new(:whole_shop)
+  _ = game.win()
+  before = game.press(each("", "?", "\r"))
+  expect game.press("q").contains(asks_to_quit) and game.press("h") == before
+  expect game.press("q").contains(asks_to_quit) and not game.session.has_quit()
+  _ = game.press("q")
+  expect game.session.has_quit()
+}
+
+test "in the name box, q and h are letters" {
+  var game = Game.new(:first_words)
+  expect not game.press("\rqqhh").contains("again")
+  expect game.app.phase == :naming("qqhh") and not game.session.has_quit()
+}
+
+test "Ctrl-C doesn't ask" {
+  var game = Game.new(:first_words)
+  _ = game.press(each("", "q", "h", "?", "\r") + "\x03")
+  expect game.session.has_quit()
+}
