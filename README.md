@@ -10,12 +10,14 @@ then shows what everyone could deduce after each line.
     blue            hat    vase    At $5, Twin would know. So it's the mug!
 
 There are six rounds. In rounds 1 and 4 the game crosses gifts out and says why. In the others you
-hold the pencil.
+hold the pencil. Round 1 forgives any true remark, but after that a wasted turn can lose.
+
+You may reason from what a remark says, but not from why the speaker chose it.
 
 ## Playing
 
     stet build
-    tmp/main                       # a terminal of 80 by 24 shows everything
+    tmp/main                       # in a window under 80 by 23, the game says so and waits
     tmp/main --round 4 --seed 3    # start with the cousin, on shelves that repeat
 
 | Key | What it does |
@@ -25,8 +27,10 @@ hold the pencil.
 | Arrows, Space | Move the pencil, and cross a gift out or bring it back |
 | ← → | Step through the replay |
 | ↑ ↓ | In the replay, scroll what everyone could deduce, if it doesn't fit |
-| Page Up, Page Down | Scroll the conversation |
-| h, ?, q | Take a hint, read the rules, quit |
+| Page Up, Page Down | Scroll the conversation. A new line or a replay step returns to its end |
+| h twice, q twice | Take a hint, quit. The first press asks, and any other key withdraws the question |
+| ? | Read the rules |
+| Ctrl-C | Quit at once |
 
 ## What's proved
 
@@ -55,19 +59,23 @@ you type a name, and that every round comes from the dealer.
 
 A shelf is dealt only if a search shows that it can be solved in time, for every gift of your color.
 It's proved that the search's answer holds in play: if each of your remarks rules out a gift whenever
-one can, you'll know the gift by the end of the last turn.
+one can, you'll know the gift by the end of the last turn. In round 1 you'll know it whichever true
+remarks you make.
 
 ## What's only tested
 
 - That the screen tells the truth. A test player reads the shelf, the header and the sentences from
   the screen, and plays every round with a slow, separate model of a listener. The crosses, reasons,
   hints, verdict and replay have to agree with that model. It plays several shelves of each round,
-  at 80 by 24. On smaller screens, it's only tested that nothing panics and that the replay
-  scrolls.
+  at 80 by 24. The whole shelf and every remark are also looked for at sizes from 80 by 23 up.
+- That a window that's too small holds the game, and gives it back as it was.
+- That a name typed outside the name box never quits or takes a hint. Every name is tried, straight
+  after every other. If you've just pressed q or h yourself, a name that begins with that letter
+  does answer the question.
 - That the screen doesn't give the gift away. Games that you can't yet tell apart are played side by
   side, and have to match in their text, styles, keys and pauses.
 - That each sentence, each remark in a hint and each reason means what its remark does. These are
   tried for every speaker and remark.
 - That the dealer finds a shelf at all, and, in round 1, that it draws fairly between two gifts of
   your color.
-- The keys, the pencil, the stars, and that a lost round gets a new shelf.
+- The keys, the pencil, the scrolling, the stars, and that a lost round gets a new shelf.

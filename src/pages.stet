@@ -7,7 +7,8 @@ const heading = Style { color: :cyan, bold: true }
 
 const story = "One gift on the shop's shelf is for you. You've been told its color, and your twin "
   + "its price. Neither of you may say what you were told, but you can talk about what you know, "
-  + "and nobody ever lies."
+  + "and nobody ever lies. You may reason from what a remark says, but not from why the speaker "
+  + "chose it."
 
 const example = """
            $5     $10    $15     You know it's red: the kite or the mug.
@@ -20,15 +21,16 @@ const goal = "Pick remarks that rule gifts out, since your twin is listening too
   + "taking hints, and one for trying to say something untrue. A lucky guess doesn't count."
 
 const keys = """
-  1 to 8  say something      arrows, Space  cross gifts out
-  Enter   name the gift      PgUp, PgDn     scroll the conversation
-  h       take a hint        ?              read this again
+  1 to 8   say something     arrows, Space  cross gifts out
+  Enter    name the gift     PgUp, PgDn     scroll the conversation
+  h twice  take a hint       Up, Down       scroll the replay's deductions
+  q twice  quit              ?              read this again
   """
 
 pub fn stars(count: Size) -> Text { "★".repeat(count) + "☆".repeat(max_stars - count) }
 
-fn page(title: Str, content: fn()) {
-  ui.panel("What Does Your Twin Know", height: :fill, padding: (2, 1), () => {
+fn page(title: Str, margin_rows: Size, content: fn()) {
+  ui.panel("What Does Your Twin Know", height: :fill, padding: (2, margin_rows), () => {
     ui.scroll(title, () => ui.column(gap: 1, () => {
       ui.label(title, style: heading)
       content()
@@ -43,7 +45,7 @@ fn figure(text: Str, style: Style) {
 }
 
 pub fn rules() {
-  page("How to play", () => {
+  page("How to play", margin_rows: 0, () => {
     ui.text(story)
     figure(example, Style { color: :yellow })
     ui.text(goal)
@@ -52,7 +54,7 @@ pub fn rules() {
 }
 
 pub fn finale(scores: [Score]) {
-  page("Every gift is unwrapped, and nobody gave a detail away!", () => {
+  page("Every gift is unwrapped, and nobody gave a detail away!", margin_rows: 1, () => {
     ui.column(() => {
       for score in scores {
         ui.row(gap: 2, () => {

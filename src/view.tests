@@ -1,5 +1,5 @@
 import ./dealer { Level }
-import ./driver { Game, down, escape, left, page_down, page_up, right, up }
+import ./driver { Game, down, escape, left, page_down, page_up, right, up, wheel_up }
 import ./reader
 
 test "the twin answers after a pause, and can't be interrupted" {
@@ -137,6 +137,16 @@ test "the rules hold up the conversation until they're closed" {
   expect game.press("\x1b").contains("Twin is thinking")
 }
 
+test "the rules give the keys and what to reason from, and fit without scrolling" {
+  var game = Game.new(:first_words)
+  _ = game.resize(80, each(23, 24))
+  screen = game.press(each("?", "?q"))
+  text = screen.replace("│", " ").words().list().join(" ")
+  expect text.contains("How to play") and not text.contains("┃")
+  expect text.contains("from what a remark says, but not from why the speaker chose it.")
+  expect text.contains("h twice take a hint Up, Down") and text.contains("q twice quit")
+}
+
 test "hints cost one star, untruths another, and a guess all of them" {
   var game = Game.new(:first_words)
   expect game.press("3").contains("★★★")
@@ -221,6 +231,12 @@ test "nothing else moves the conversation" {
   lines = reader.conversation(game.frame())
   _ = game.press(each("1", "hh", "x", "\r", "\rkit\r{escape}", "?\r", "?{page_down}\r"))
   expect reader.conversation(game.frame()) == lines
+}
+
+test "the conversation can't be scrolled from behind the rules" {
+  var game = scrolled_back()
+  end = game.press(page_down)
+  expect game.press("?{page_up}{wheel_up}\r") == end
 }
 
 test "the replay's key help lists every key on one row" {
