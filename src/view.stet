@@ -120,10 +120,7 @@ fn footer(app: App) {
 
     // With an entry each in the key help, these two wouldn't fit in the row.
     if app.phase is :replay(_, _) and not app.is_reading_rules {
-      ui.styled_text(
-        [Run { text: "up/down", style: bold }, Run { text: " more  ", style: dim }],
-        wraps: false,
-      )
+      ui.styled_text([Run { text: "up/down" }, Run { text: " more  ", style: dim }], wraps: false)
     }
 
     ui.key_help()
