@@ -216,7 +216,7 @@ test "the conversation returns to its end when the replay moves a step, and not 
   var game = scrolled_back()
   say_and_listen(edit game, "2")
   expect game.press("\rkite\r{right.repeat(7)}").contains("after line 7 of 9")
-  for (key, number) in [(right, 8), (left, 7), (right, 8), (right, 9)] {
+  for (key, number) in [(right, 8), (left, 7), (right, 8), ("{left}{right}", 8), (right, 9)] {
     expect game.press(page_up).contains(" 1 You")
     _ = game.press(key)
     expect last_in_sight(edit game) == number
