@@ -12,30 +12,52 @@
 8. Typing a gift's name outside the name box never ends my game, takes a hint or costs a star.
 9. The game never moves on while the window is too small, and otherwise it shows the whole shelf
    and, on my turn, every remark.
+10. In rounds 7 and 8, careful play always wins, and I never win if Cousin knows the gift.
+11. In those rounds Twin never makes an unsafe remark when it has a true, safe one.
+12. Until I name the gift, nothing tells me whether Cousin knows, beyond what I could deduce.
 
 ## Other rules
 - In one turn everybody speaks once: you, then the twin, then the cousin. Round 1 has two turns,
   round 6 has four, and the others have three.
 - You can name the gift at any time, even after the last turn. A name that isn't on the shelf costs
   nothing, and capitals don't matter.
-- A wrong name or a lucky guess deals the same round again, on a new shelf.
+- A wrong name, a lucky guess or a spoiled surprise earns no stars, and deals the same round again
+  on a new shelf. The surprise is spoiled if you deduce the gift, but Cousin knows it when you name
+  it. That verdict gives the first line after which Cousin knew. The talk goes on even if Cousin knows.
 - An untrue remark is refused, and doesn't use up the turn.
 - A round is worth three stars. Any number of hints costs one, and any number of untrue remarks
   another. Nothing is saved between runs.
-- A hint suggests what to do, and replaces your pencil marks with the right ones.
+- A hint suggests what to do, and replaces your pencil marks with the right ones. In rounds 7 and 8
+  it suggests careful play. If a remark is due and none is safe, it says "Nothing is safe now." and
+  suggests what it would in round 6. No remark is due once you know the gift.
 - "I knew you didn't know" answers only the line just before it, which has to be "I don't know". It's
   about what the speaker knew before hearing that line.
 - You may reason from what a remark says, but not from why the speaker chose it. The same goes for
   the twin and the cousin.
-- The twin and the cousin make a remark that rules out a gift whenever they can.
-- At least two gifts have your color, and no two gifts share both a color and a price.
+- The twin and the cousin make a remark that rules out a gift whenever they can. In rounds 7 and 8
+  the twin chooses in that way among its safe remarks, or among all the true ones if none is safe.
+- A remark is safe if, once it's heard, each gift that's left with the speaker's detail still shares
+  its wrapping with another that's left. An unsafe remark costs nothing by itself.
+- Careful play, in rounds 7 and 8, is a true, safe remark each turn, which rules out a gift whenever
+  a safe one can, and naming the gift once you know it.
+- At least two gifts have your color, and no two gifts share both a color and a price. Round 7 has
+  10 gifts. Round 8 has 12, and at least three have your color.
+- On each shelf of rounds 7 and 8, careful play always has a safe remark to make. Saying only "I
+  don't know" loses for every gift of your color, and playing as in round 6 can lose for at least
+  one. A deal takes under a second.
+- In round 7, and in the replay of rounds 7 and 8, each unsafe line of yours has a warning under it.
+  That lists the gifts of your color that were then left alone in their wrapping.
+- In rounds 7 and 8 the rules have a second page. Enter and Escape both lead to it from the first,
+  and it appears by itself when round 6 leads to 7, but not when a round is dealt again.
 - Every round starts unsolved. In rounds 2 to 6 it's enough that each of your remarks rules out a
   gift whenever one can, but a wasted turn can lose.
 - While the window is under 80 by 23, only Ctrl-C works. Marks, a half-typed name, a question and
   the scrolling are kept, and whoever was thinking starts their pause again afterward.
-- q and h ask first, and act only if the very next key is the same one. Any other key, or a paste,
-  withdraws the question and then does what it always does. A reply leaves it standing.
+- q, h and the final score's n ask first, and act only if the very next key is the same one. Any
+  other key, or a paste, withdraws the question and then does what it always does. A reply leaves it
+  standing.
 - The h that ends "watch" asks, but an h straight after it only asks again, since it may begin "hat"
-  (rule 8). After a q or an h that ended no name, the same key is always the answer.
+  (rule 8). After a q or an h that ended no name, the same key is always the answer. So is an n
+  after any n, even the one that ends "apron", since no name begins with n.
 - The conversation returns to its end when anybody speaks or the replay moves a step. Otherwise it
   stays where you scrolled it.
