@@ -1,9 +1,11 @@
-// Quitting and taking a hint ask first, so that a name typed outside the name box does neither.
+// Quitting, taking a hint and starting a new game ask first, so that a name typed outside the name
+// box does none of them.
 import ./gifts { Item }
 
 pub table Request | key: Char {
   quit            | 'q'
   hint            | 'h'
+  new_game        | 'n'
 }
 
 const longest_name = Item.all.map(item => item.name.size).max() else 0
@@ -21,9 +23,11 @@ pub fn Question.see_key(edit self, letter: Char?) {
   // No question outlasts any key but its own.
   claim if @pending is some(request) { old @pending == request and letter == request.key }
 
-  // "watch" ends with the letter that begins "hat", so the key after a name is never an answer.
+  // "watch" ends with the letter that begins "hat", so a key that may begin a second name is never
+  // an answer.
   follows_name = Item.all.any(item => @last_letters.ends_with(item.name))
-  if follows_name or letter != @pending?.key { @pending = none }
+  begins_name = Item.all.any(item => letter == Char(item.name[0]))
+  if (follows_name and begins_name) or letter != @pending?.key { @pending = none }
   @last_letters = match letter {
     some(typed) => "{@last_letters}{typed.lower_ascii()}".last_bytes(longest_name)
     none => ""

@@ -3,6 +3,7 @@ import ./reader
 
 const asks_to_quit = "Press q again to quit."
 const asks_for_hint = "Press h again for a hint."
+const asks_for_game = "Press n again for a new game."
 
 test "no name confirms anything, even straight after another" {
   for first in Item.all {
@@ -102,6 +103,34 @@ test "q asks in the replay, the rules and the finale, where h has no use" {
   expect game.press("q").contains(asks_to_quit) and not game.session.has_quit()
   _ = game.press("q")
   expect game.session.has_quit()
+}
+
+fn at_final_score() -> Game {
+  var game = Game.new(:whole_shop)
+  _ = game.win()
+  expect game.press("\r").contains("n new game")
+  game
+}
+
+test "on the final score, n asks first, and no name starts a new game" {
+  var game = at_final_score()
+  for item in Item.all { expect game.press(item.name).contains("You earned") }
+  _ = game.press("banjo")
+  screen = game.press("n")
+  expect screen.contains(asks_for_game) and screen.contains("You earned")
+  expect game.press("n").contains("Round 1: First words")
+}
+
+test "an n answers the n that ends apron, since no name begins with one" {
+  var game = at_final_score()
+  expect game.press("apron").contains(asks_for_game)
+  expect game.press("n").contains("Round 1: First words")
+}
+
+test "n has no use before the final score" {
+  var game = Game.new(:first_words)
+  before = game.press(each("", "?"))
+  expect game.press("n") == before and game.press("n") == before
 }
 
 test "in the name box, q and h are letters" {

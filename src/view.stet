@@ -66,7 +66,8 @@ fn watch_keys(edit app: App) {
 }
 
 fn is_pressed_twice(edit app: App, request: Request) -> Bool {
-  ui.is_pressed(:char(request.key), help: request.name) and app.question.confirm(request)
+  help = request.name.replace("_", " ")
+  ui.is_pressed(:char(request.key), help: help) and app.question.confirm(request)
 }
 
 fn reply_timer(edit app: App) {
@@ -93,7 +94,7 @@ fn current_screen(edit app: App) {
       }
       :finished => {
         pages.finale(app.scores)
-        if ui.is_pressed(:char('n'), help: "new game") { app.play_again() }
+        if is_pressed_twice(edit app, :new_game) { app.play_again() }
       }
     }
   }
@@ -300,6 +301,7 @@ fn ask(app: App, request: Request) {
     :quit => "Press q again to quit."
     :hint if app.took_hint => "Press h again for a hint."
     :hint => "Press h again for a hint. It costs a star."
+    :new_game => "Press n again for a new game."
   }
 
   ui.label(text, style: Style { color: :yellow, bold: true })

@@ -173,7 +173,7 @@ test "six deductions finish the game" {
   }
 
   expect screen.contains("You earned 17 of 18 stars.")
-  expect game.press("n").contains("Round 1") and game.app.scores.is_empty()
+  expect game.press("nn").contains("Round 1") and game.app.scores.is_empty()
 }
 
 test "Page Up brings back the first line of a long conversation" {
