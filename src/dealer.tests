@@ -76,8 +76,7 @@ test "a seed starts rounds 2 to 6 on the shelves that it always has" {
 
 expect Level.all.map(level => level.turns) == [2, 3, 3, 3, 3, 4]
 
-expect Level.all.filter(level => level.party is :with_cousin).map(level => level.number())
-  == [4, 5, 6]
+expect Level.all.filter(level => level.party.has_cousin).map(level => level.number()) == [4, 5, 6]
 
 expect Level.all.filter(level => level.is_guided).map(level => level.number()) == [1, 4]
 

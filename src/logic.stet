@@ -118,3 +118,27 @@ pub fn Clues.after(self, line: Line) -> Clues {
     },
   }
 }
+
+// A line is safe if, once it's heard, each gift that's left with the speaker's detail still shares
+// its wrapping with another that's left.
+pub spec fn is_safe(clues: Clues, line: Line, detail: Detail) -> Bool {
+  left = clues.after(line).possible
+  every gift in left {
+    if gift.has(detail) {
+      any other in left { other != gift and other.wrapping == gift.wrapping }
+    }
+  }
+}
+
+// Returns the gifts with the speaker's detail that this line would leave alone in their wrapping.
+pub fn Clues.exposed_by(self, line: Line, detail: Detail) -> List<Gift> {
+  claim result.is_empty() == is_safe(self, line, detail)
+  claim every gift: Gift {
+    left = @after(line).possible
+    result.has(gift)
+      == (left.has(gift) and gift.has(detail) and would_know(left, gift.detail(:cousin)))
+  }
+
+  heard = @after(line)
+  heard.possible.filter(gift => gift.has(detail) and heard.knows(gift.detail(:cousin)))
+}

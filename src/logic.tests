@@ -1,4 +1,4 @@
-import ./samples { cheryl, names }
+import ./samples { cheryl, for_cousin, names }
 
 fn hear(lines: [(Person, Remark)]) -> Clues {
   var clues = Clues { possible: cheryl() }
@@ -30,4 +30,12 @@ test "only the latest line can be answered, and only if it's an admission" {
 
 test "'Twin might know' keeps the colors that have a gift alone at its price" {
   expect names(hear([(:player, :might_know(:twin))]).possible) == "apron atlas banjo"
+}
+
+test "a line exposes the gifts with the speaker's detail that it leaves alone in their wrapping" {
+  clues = Clues { possible: for_cousin() }
+  line = Line { speaker: :player, remark: :dont_know }
+  expect names(clues.exposed_by(line, :color(:red))) == "apron"
+  expect clues.exposed_by(line, :color(:green)).is_empty()
+  expect clues.exposed_by(Line { ..line, remark: :doesnt_know(:twin) }, :color(:red)).is_empty()
 }

@@ -34,6 +34,28 @@ pub fn wrapped() -> List<Gift> {
   ]
 }
 
+// Round 7 could deal this shelf to a player who knows that it's red.
+//
+//           $5        $10      $15       $20
+//   red     ● apron            ▲ banjo
+//   yellow  ■ clock   ■ drum   ■ flute   ♥ globe
+//   green   ▲ kite    ♥ lamp   ♥ mug
+//   blue    ● robot
+pub fn for_cousin() -> List<Gift> {
+  [
+    Gift { item: :apron, color: :red, price: :five, wrapping: :dots },
+    Gift { item: :banjo, color: :red, price: :fifteen, wrapping: :trees },
+    Gift { item: :clock, color: :yellow, price: :five, wrapping: :checks },
+    Gift { item: :drum, color: :yellow, price: :ten, wrapping: :checks },
+    Gift { item: :flute, color: :yellow, price: :fifteen, wrapping: :checks },
+    Gift { item: :globe, color: :yellow, price: :twenty, wrapping: :hearts },
+    Gift { item: :kite, color: :green, price: :five, wrapping: :trees },
+    Gift { item: :lamp, color: :green, price: :ten, wrapping: :hearts },
+    Gift { item: :mug, color: :green, price: :fifteen, wrapping: :hearts },
+    Gift { item: :robot, color: :blue, price: :five, wrapping: :dots },
+  ]
+}
+
 pub fn find(shelf: [Gift], item: Item) -> Gift {
   shelf.first_where(gift => gift.item == item) else panic("it isn't on the shelf")
 }

@@ -54,7 +54,7 @@ fn color_row(round: Round, color: Color, prices: [Price], mark: fn(Gift) -> Mark
 }
 
 fn gift_runs(round: Round, gift: Gift, row_style: Style, mark: Mark) -> List<Run> {
-  symbol = if round.talk.party is :with_cousin { "{gift.wrapping.symbol} " } else { "" }
+  symbol = if round.talk.party.has_cousin { "{gift.wrapping.symbol} " } else { "" }
   style = if mark.is_out { Style { dim: true } } else { row_style }
   [
     Run { text: " " },

@@ -6,7 +6,7 @@ test "each gift is drawn in its color's row and ink, under its price, and with i
   set_time_limit(120s)
   var game = Game.new(each(Level.all), each(0..3))
   shelf = game.app.round.shelf.map(gift => {
-    if game.app.level.party is :with_cousin { gift } else { Gift { ..gift, wrapping: :dots } }
+    if game.app.level.party.has_cousin { gift } else { Gift { ..gift, wrapping: :dots } }
   })
 
   inks: [tui.Color; 5] = [:red, :yellow, :green, :numbered(33), :magenta]

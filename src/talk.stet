@@ -1,29 +1,34 @@
 // Who speaks when, what they can say, and what the computer chooses to say. Nothing here knows
 // which gift is the real one.
 import ./gifts { Detail, Gift, Person }
-import ./logic { Clues, Line, Remark, is_truthful }
+import ./logic { Clues, Line, Remark, is_safe, is_truthful }
 
-pub type Party = twins | with_cousin
+// At a surprise, the gift is for the cousin, and the other two mustn't let the cousin work it out.
+pub table Party | has_cousin: Bool {
+  twins         | false
+  with_cousin   | true
+  surprise      | true
+}
 
 // Lists everyone in the order that they speak.
 pub fn Party.people(self) -> List<Person> {
   match self {
     :twins => [:player, :twin]
-    :with_cousin => [:player, :twin, :cousin]
+    :with_cousin | :surprise => [:player, :twin, :cousin]
   }
 }
 
 pub fn Party.speaker_after(self, speaker: Person) -> Person {
   match speaker {
     :player => :twin
-    :twin => if self is :with_cousin { :cousin } else { :player }
+    :twin => if @has_cousin { :cousin } else { :player }
     :cousin => :player
   }
 }
 
 pub fn Party.speaker_before(self, speaker: Person) -> Person {
   match speaker {
-    :player => if self is :with_cousin { :cousin } else { :twin }
+    :player => if @has_cousin { :cousin } else { :twin }
     :twin => :player
     :cousin => :twin
   }
@@ -40,7 +45,7 @@ pub proof fn turns_go_in_order(party: Party, speaker: Person) {
 pub spec fn Party.allows(self, speaker: Person, remark: Remark) -> Bool {
   match remark {
     :doesnt_know(other) | :might_know(other) =>
-      other != speaker and (self is :with_cousin or other is not :cousin)
+      other != speaker and (@has_cousin or other is not :cousin)
     else => true
   }
 }
@@ -96,9 +101,49 @@ pub fn useful_remarks(party: Party, clues: Clues, speaker: Person, detail: Detai
 
   claim every remark in result { is_truthful(clues, remark, detail) }
 
-  truths = true_remarks(party, clues, speaker, detail)
-  useful = truths.filter(remark => rules_something_out(clues, Line { speaker, remark }))
-  if useful.is_empty() { truths } else { useful }
+  prefer_informative(clues, speaker, true_remarks(party, clues, speaker, detail))
+}
+
+fn prefer_informative(clues: Clues, speaker: Person, take remarks: List<Remark>) -> List<Remark> {
+  informative = remarks.filter(remark => rules_something_out(clues, Line { speaker, remark }))
+  if informative.is_empty() { remarks } else { informative }
+}
+
+pub spec fn is_true_and_safe(party: Party, clues: Clues, line: Line, detail: Detail) -> Bool {
+  party.allows(line.speaker, line.remark)
+    and is_truthful(clues, line.remark, detail)
+    and is_safe(clues, line, detail)
+}
+
+pub spec fn has_safe_remark(party: Party, clues: Clues, speaker: Person, detail: Detail) -> Bool {
+  any remark: Remark {
+    is_true_and_safe(party, clues, Line { speaker, remark }, detail)
+  }
+}
+
+// A discreet remark is a true, safe one, which rules out a gift unless no such remark can.
+pub spec fn is_discreet(party: Party, clues: Clues, line: Line, detail: Detail) -> Bool {
+  is_true_and_safe(party, clues, line, detail)
+    and (is_informative(clues, line) or every remark: Remark {
+      other = Line { speaker: line.speaker, remark }
+      if is_true_and_safe(party, clues, other, detail) { not is_informative(clues, other) }
+    })
+}
+
+pub fn discreet_remarks(
+  party: Party,
+  clues: Clues,
+  speaker: Person,
+  detail: Detail,
+) -> List<Remark> {
+  claim result.is_empty() == not has_safe_remark(party, clues, speaker, detail)
+  claim every remark: Remark {
+    result.has(remark) == is_discreet(party, clues, Line { speaker, remark }, detail)
+  }
+
+  safe = true_remarks(party, clues, speaker, detail)
+    .filter(remark => clues.exposed_by(Line { speaker, remark }, detail).is_empty())
+  prefer_informative(clues, speaker, safe)
 }
 
 // The computer would rather state a fact than speculate. It picks the lowest rank that's useful.
@@ -114,7 +159,19 @@ table rank(remark: Remark) -> Int {
 // This is all of the twin's mind, and the cousin's. It's given a detail, and never the gift.
 pub fn choose_remark(party: Party, clues: Clues, speaker: Person, detail: Detail) -> Remark {
   claim is_truthful(clues, result, detail)
-  claim is_useful(party, clues, Line { speaker, remark: result }, detail)
+  claim if party is :surprise
+      and speaker is not :cousin
+      and has_safe_remark(party, clues, speaker, detail) {
+    is_discreet(party, clues, Line { speaker, remark: result }, detail)
+  } else {
+    is_useful(party, clues, Line { speaker, remark: result }, detail)
+  }
+
+  if party is :surprise
+      and speaker is not :cousin
+      and discreet_remarks(party, clues, speaker, detail).min_by(rank) is some(remark) {
+    return remark
+  }
 
   useful_remarks(party, clues, speaker, detail).min_by(rank) else panic("something is always true")
 }

@@ -1,4 +1,4 @@
-import ./samples { cheryl }
+import ./samples { cheryl, for_cousin }
 
 test "the cousin speaks after the twin, and can be talked about" {
   expect Party.twins.speaker_after(:twin) == :player
@@ -26,4 +26,32 @@ test "a remark that rules out nothing is useful only if there's no better one" {
 
   settled = Clues { possible: cheryl().filter(gift => gift.item is :drum) }
   expect useful_remarks(:twins, settled, :player, :color(:green)) == [:know, :might_know(:twin)]
+}
+
+fn surprise_after(remarks: [Remark]) -> Clues {
+  var talk = Talk.new(:surprise, for_cousin(), 3)
+  for remark in remarks { talk = talk.after(remark) }
+  talk.clues
+}
+
+test "at a surprise, the twin would rather rule nothing out than be unsafe" {
+  clues = surprise_after([:doesnt_know(:twin), :dont_know, :knew_you_didnt, :doesnt_know(:cousin)])
+  expect choose_remark(:with_cousin, clues, :twin, :price(:five)) == :dont_know
+  expect choose_remark(:surprise, clues, :twin, :price(:five)) == :doesnt_know(:cousin)
+}
+
+test "a twin with no safe remark chooses as it would at any party" {
+  clues = surprise_after([:dont_know])
+  expect discreet_remarks(:surprise, clues, :twin, :price(:five)).is_empty()
+  expect choose_remark(:surprise, clues, :twin, :price(:five)) == :dont_know
+}
+
+test "the cousin isn't in on the surprise" {
+  clues =
+    surprise_after([each(Party.surprise.remarks(:player)), each(Party.surprise.remarks(:twin))])
+  for gift in clues.possible {
+    detail = gift.detail(:cousin)
+    expect choose_remark(:surprise, clues, :cousin, detail)
+      == choose_remark(:with_cousin, clues, :cousin, detail)
+  }
 }

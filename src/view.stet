@@ -154,7 +154,7 @@ fn header(app: App) {
     return ui.label(" {wording.verdict(ending)}", style: style)
   }
 
-  cousin = if app.level.party is :with_cousin { " Cousin knows its wrapping ●▲■♥" } else { "" }
+  cousin = if app.level.party.has_cousin { " Cousin knows its wrapping ●▲■♥" } else { "" }
   ui.styled_text(
     [
       Run { text: " You know it's {wording.detail(app.round.player_detail())}.", style: bold },
