@@ -65,7 +65,9 @@ spec fn clues_at(history: [Spoken], talk: Talk, count: Int) -> Clues {
 }
 
 pub type Refusal = out_of_turn | nothing_to_answer | untrue
-pub type Verdict = deduced | lucky | wrong
+
+// A spoiled surprise has the number of the first line after which the cousin knew.
+pub type Verdict = deduced | spoiled(Size) | lucky | wrong
 pub data Reveal { verdict: Verdict, named: Gift, gift: Gift }
 
 pub fn Round.new(opening: Talk, secret: Gift) -> Round {
@@ -202,24 +204,57 @@ pub fn Round.hear_reply(edit self) {
   @record(choose_remark(@talk.party, @talk.clues, @talk.speaker, @secret.detail(@talk.speaker)))
 }
 
+spec fn Round.cousin_knows_after(self, count: Int) -> Bool {
+  would_know(clues_at(@history, @talk, count).possible, @secret.detail(:cousin))
+}
+
+// Returns how many lines had been spoken when the cousin first knew the gift, if they know it.
+fn Round.cousin_known_since(self) -> Size? {
+  if not @talk.clues.knows(@secret.detail(:cousin)) { return none }
+  @history.find_where(spoken => spoken.before.knows(@secret.detail(:cousin))) else @history.size
+}
+
 pub fn Round.name_gift(self, named: Gift) -> Reveal {
   claim (result.verdict is :wrong) == (named != @secret)
 
-  // Sound reasoning always wins, and nothing else does.
-  claim (result.verdict is :deduced)
+  // Sound reasoning always wins, unless it spoils a surprise, and nothing else does.
+  claim (result.verdict is :deduced | :spoiled(_))
     == (@talk.clues.possible.has(named)
       and named.has(@player_detail())
       and would_know(@talk.clues.possible, @player_detail()))
+  claim if result.verdict is :deduced | :spoiled(_) {
+    (result.verdict is :spoiled(_))
+      == (@talk.party is :surprise and @cousin_knows_after(@history.size))
+  }
+
+  // The cousin knew at every moment since that line, and at none before it.
+  claim if result.verdict is :spoiled(number) {
+    number <= @history.size
+      and every count in 0..=@history.size { @cousin_knows_after(count) == (count >= number) }
+  }
 
   verdict: Verdict = if named != @secret {
     :wrong
-  } else if @talk.clues.knows(@player_detail()) {
-    :deduced
-  } else {
+  } else if not @talk.clues.knows(@player_detail()) {
     :lucky
+  } else if @talk.party is :surprise and @cousin_known_since() is some(number) {
+    :spoiled(number)
+  } else {
+    :deduced
   }
 
   Reveal { verdict, named, gift: @secret }
+}
+
+// A surprise is won only while another gift in the same wrapping fits all that was said.
+pub proof fn no_win_if_cousin_knows(round: Round, named: Gift) {
+  require round.talk.party is :surprise and round.name_gift(named).verdict is :deduced
+
+  claim any other in round.shelf {
+    other != round.secret
+      and other.wrapping == round.secret.wrapping
+      and every spoken in round.history { not contradicts(other, spoken.before, spoken.line) }
+  }
 }
 
 // "I knew you didn't know" and "I thought you might know" come only after an "I don't know", and

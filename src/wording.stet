@@ -77,6 +77,7 @@ pub fn verdict(ending: Reveal) -> Text {
   name = ending.gift.item.name
   match ending.verdict {
     :deduced => "Yes, it's the {name}!"
+    :spoiled(number) => "It's the {name}, but Cousin has known since line {number}."
     :lucky => "A lucky guess! It's the {name}, but you couldn't know that yet."
     :wrong => "No, it isn't the {ending.named.item.name}. It's the {name}."
   }
