@@ -85,13 +85,13 @@ pub fn deal(level: Level, edit rng: Rng) -> Round {
   claim result.history.is_empty() and is_unambiguous(result.shelf)
   claim result.talk.turns_left == level.turns and result.is_on_track(:careful)
   claim every gift in result.shelf {
-    if gift.has(result.player_detail()) { solver.will_be_learned(result.talk, gift, :careful) }
+    if gift.has(result.player_detail()) { solver.will_be_won(result.talk, gift, :careful) }
   }
 
   // In round 1 any true remarks will do, whichever gift of the player's color it is.
   claim if level is :first_words {
     result.is_on_track(:careless) and every gift in result.shelf {
-      if gift.has(result.player_detail()) { solver.will_be_learned(result.talk, gift, :careless) }
+      if gift.has(result.player_detail()) { solver.will_be_won(result.talk, gift, :careless) }
     }
   }
 
@@ -107,7 +107,7 @@ pub fn deal(level: Level, edit rng: Rng) -> Round {
     if choices.size >= shape.choices
         and choices.all(gift => is_solvable(opening, gift, level.play()))
         and not choices.any(gift => is_solvable(hurried, gift, :careful)) {
-      prove every gift in choices { solver.will_be_learned(opening, gift, :careful) } by {
+      prove every gift in choices { solver.will_be_won(opening, gift, :careful) } by {
         solver.care_does_no_harm(opening, gift)
       }
 

@@ -18,7 +18,7 @@ test "useful remarks win every level, and a slow listener agrees after each line
   var round = deal(each(Level.all), edit rng)
   while not round.talk.is_over() {
     if round.is_players_turn() {
-      round.say(rng.choice(round.useful_remarks()) else panic("there's nothing to say"))
+      round.say(rng.choice(round.remarks(:careful)) else panic("there's nothing to say"))
     } else {
       round.hear_reply()
     }

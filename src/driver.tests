@@ -47,7 +47,7 @@ pub fn Game.wait_for_reply(edit self) {
 
 // Says something useful, and waits for the replies.
 pub fn Game.take_turn(edit self) {
-  remark = @app.round.useful_remarks()[0]
+  remark = @app.round.remarks(:careful)[0]
   index = @app.level.party.remarks(:player).find(remark) else panic("it isn't on the menu")
   _ = @press("{index + 1}")
   while @app.round.is_computers_turn() { @wait_for_reply() }

@@ -2,8 +2,8 @@
 // gift until the player has named one.
 import ./gifts { Detail, Gift, Person }
 import ./logic { Clues, Line, Remark, contradicts, is_truthful, would_be_sure, would_know }
-import ./solver { Play, knowledge_lasts, will_be_learned }
-import ./talk { Party, Talk, choose_remark, useful_remarks }
+import ./solver { Play, knowledge_lasts, will_be_won }
+import ./talk { Party, Talk, choose_remark }
 
 // A line, with what everyone knew when it was spoken.
 pub data Spoken { before: Clues, line: Line }
@@ -83,12 +83,15 @@ pub fn Round.new(opening: Talk, secret: Gift) -> Round {
   }
 }
 
-// This kind of play from here on will get the player to the gift in time.
-pub spec fn Round.is_on_track(self, play: Play) -> Bool { will_be_learned(@talk, @secret, play) }
+// This kind of play from here on will win the round.
+pub spec fn Round.is_on_track(self, play: Play) -> Bool { will_be_won(@talk, @secret, play) }
 
-pub fn Round.useful_remarks(self) -> List<Remark> {
-  useful_remarks(@talk.party, @talk.clues, :player, @player_detail())
+// At a surprise, a player who knows the gift has to name it, since more talk may give it away.
+pub spec fn Round.must_be_named(self) -> Bool {
+  @talk.party is :surprise and would_know(@talk.clues.possible, @player_detail())
 }
+
+pub fn Round.remarks(self, play: Play) -> List<Remark> { play.remarks(@talk, @player_detail()) }
 
 pub fn Round.player_detail(self) -> Detail { @secret.detail(:player) }
 
@@ -180,13 +183,16 @@ pub fn Round.say(edit self, remark: Remark) {
     @follows(old self) and @history.last()?.line.remark == remark
   }
 
-  claim if (old self).is_on_track(:careful) and (old self).useful_remarks().has(remark) {
-    @is_on_track(:careful)
+  claim if (old self).is_on_track(:careful) and (old self).remarks(:careful).has(remark) {
+    @is_on_track(:careful) or (old self).must_be_named()
   }
+
+  // Your own remark teaches you nothing, so you never learn the gift just before the twin speaks.
+  claim @must_be_named() == (old self).must_be_named()
 
   // On a shelf that forgives careless play, nothing on the menu can spoil the round.
   claim if (old self).is_on_track(:careless) and @talk.party.allows(:player, remark) {
-    @is_on_track(:careless)
+    @is_on_track(:careless) or (old self).must_be_named()
   }
 
   if @refusal(remark) is some(reason) { fail reason }
@@ -197,8 +203,12 @@ pub fn Round.say(edit self, remark: Remark) {
 pub fn Round.hear_reply(edit self) {
   require @is_computers_turn()
   claim @follows(old self)
-  claim every play: Play {
-    if (old self).is_on_track(play) { @is_on_track(play) }
+
+  // The cousin's reply spoils nothing, so a player who has just learned the gift needn't hurry.
+  claim if old @talk.speaker is :cousin or not (old self).must_be_named() {
+    every play: Play {
+      if (old self).is_on_track(play) { @is_on_track(play) }
+    }
   }
 
   @record(choose_remark(@talk.party, @talk.clues, @talk.speaker, @secret.detail(@talk.speaker)))
@@ -307,10 +317,20 @@ pub proof fn ends_at_the_turn_limit(round: Round) {
     == (round.history.size == round.turn_limit * round.talk.party.people().size)
 }
 
-// A player who stays on track has only one gift of their color left at the end, and it wins.
+// A player who stays on track has only one gift of their color left by the end, and it wins as soon
+// as it's the only one.
 pub proof fn on_track_wins(round: Round, gift: Gift, play: Play) {
-  require round.is_on_track(play) and round.talk.is_over()
+  require round.is_on_track(play)
+  require round.talk.is_over() or would_know(round.talk.clues.possible, round.player_detail())
   require round.talk.clues.possible.has(gift) and gift.has(round.player_detail())
 
   claim round.name_gift(gift).verdict is :deduced
+}
+
+// At a surprise, a careful player who doesn't know the gift yet always has a safe remark to make.
+pub proof fn on_track_has_safe_remark(round: Round) {
+  require round.talk.party is :surprise and round.is_on_track(:careful)
+  require round.is_players_turn() and not round.must_be_named()
+
+  claim talk.has_safe_remark(:surprise, round.talk.clues, :player, round.player_detail())
 }

@@ -1,44 +1,55 @@
-// Looks ahead through a conversation, to see whether the player is sure to learn the gift.
+// Looks ahead through a conversation, to see whether the player is sure to win.
 import ./gifts { Detail, Gift }
 import ./logic { Remark, would_know }
-import ./talk { Talk, choose_remark, true_remarks, useful_remarks }
+import ./talk { Talk, choose_remark, discreet_remarks, true_remarks, useful_remarks }
 
-// A careful player rules a gift out whenever they can, and a careless one says anything that's
-// true.
-pub type Play = careful | careless
+pub type Play =
+  | careful   // rules a gift out whenever that can be done, but at a surprise only safely
+  | heedless  // rules a gift out whenever that can be done, with no thought for safety
+  | careless  // says anything that's true
+  | passive   // says only "I don't know"
 
-// Lists the remarks that such a player might make now.
+// Lists the remarks that such a player might make now, if they don't know the gift yet.
 pub fn Play.remarks(self, talk: Talk, detail: Detail) -> List<Remark> {
   match self {
-    :careful => useful_remarks(talk.party, talk.clues, :player, detail)
+    :careful if talk.party is :surprise => discreet_remarks(talk.party, talk.clues, :player, detail)
+    :careful | :heedless => useful_remarks(talk.party, talk.clues, :player, detail)
     :careless => true_remarks(talk.party, talk.clues, :player, detail)
+    :passive => [:dont_know]
   }
 }
 
 pub spec fn lines_left(talk: Talk) -> Int { 3 * talk.turns_left + 2 - Int(talk.speaker) }
 
 // If this is the real gift, the player knows it by the time the turns run out, whichever remarks
-// they choose in this kind of play.
-pub spec fn will_be_learned(talk: Talk, gift: Gift, play: Play) -> Bool {
+// they choose in this kind of play. Until then they always have one to make, and at a surprise the
+// cousin doesn't know the gift.
+pub spec fn will_be_won(talk: Talk, gift: Gift, play: Play) -> Bool {
   decreases lines_left(talk)
+
+  if talk.party is :surprise and would_know(talk.clues.possible, gift.detail(:cousin)) {
+    return false
+  }
 
   if would_know(talk.clues.possible, gift.detail(:player)) { return true }
   if talk.is_over() { return false }
   detail = gift.detail(talk.speaker)
   if talk.speaker is not :player {
-    return will_be_learned(
+    return will_be_won(
       talk.after(choose_remark(talk.party, talk.clues, talk.speaker, detail)),
       gift,
       play,
     )
   }
 
-  every remark in play.remarks(talk, detail) { will_be_learned(talk.after(remark), gift, play) }
+  remarks = play.remarks(talk, detail)
+  not remarks.is_empty() and every remark in remarks { will_be_won(talk.after(remark), gift, play) }
 }
 
 pub fn is_solvable(talk: Talk, gift: Gift, play: Play) -> Bool {
-  claim result == will_be_learned(talk, gift, play)
+  claim result == will_be_won(talk, gift, play)
 
+  if talk.party is :surprise and talk.clues.knows(gift.detail(:cousin)) { return false }
   if talk.clues.knows(gift.detail(:player)) { return true }
   if talk.is_over() { return false }
   detail = gift.detail(talk.speaker)
@@ -50,31 +61,38 @@ pub fn is_solvable(talk: Talk, gift: Gift, play: Play) -> Bool {
     )
   }
 
-  for remark in play.remarks(talk, detail) {
+  remarks = play.remarks(talk, detail)
+  for remark in remarks {
     if not is_solvable(talk.after(remark), gift, play) { return false }
   }
 
-  true
+  not remarks.is_empty()
 }
 
-// No remark makes the player forget the gift.
+// No remark makes the player forget the gift. At a surprise, though, more talk may give it away,
+// unless it's the cousin who speaks.
 pub proof fn knowledge_lasts(talk: Talk, remark: Remark, gift: Gift) {
   require not talk.is_over()
+  require logic.is_truthful(talk.clues, remark, gift.detail(talk.speaker))
 
-  claim if would_know(talk.clues.possible, gift.detail(:player)) {
-    every play: Play { will_be_learned(talk.after(remark), gift, play) }
+  claim if would_know(talk.clues.possible, gift.detail(:player))
+      and (talk.party is not :surprise or talk.speaker is :cousin) {
+    every play: Play {
+      if will_be_won(talk, gift, play) { will_be_won(talk.after(remark), gift, play) }
+    }
   }
 }
 
 // A shelf that forgives careless play can be solved by careful play too.
 pub proof fn care_does_no_harm(talk: Talk, gift: Gift) {
+  require talk.party is not :surprise
   decreases lines_left(talk)
-  claim if will_be_learned(talk, gift, :careless) { will_be_learned(talk, gift, :careful) }
+  claim if will_be_won(talk, gift, :careless) { will_be_won(talk, gift, :careful) }
 
   if not talk.is_over() {
     prove every remark: Remark {
-      if will_be_learned(talk.after(remark), gift, :careless) {
-        will_be_learned(talk.after(remark), gift, :careful)
+      if will_be_won(talk.after(remark), gift, :careless) {
+        will_be_won(talk.after(remark), gift, :careful)
       }
     } by {
       care_does_no_harm(talk.after(remark), gift)

@@ -1,3 +1,5 @@
+import ./samples { find, for_cousin }
+
 const kite = Gift { item: :kite, color: :red, price: :five }
 const mug = Gift { item: :mug, color: :red, price: :ten, wrapping: :trees }
 const hat = Gift { item: :hat, color: :blue, price: :ten }
@@ -28,4 +30,20 @@ test "a shelf on which every gift looks alike takes a cousin to solve" {
 
 test "a shelf isn't solvable if a useful remark tells the twin everything, and you nothing" {
   expect not is_solvable(Talk.new(:twins, [kite, mug, hat], 4), kite, :careful)
+}
+
+test "a surprise that careful play wins can be lost by heedless or passive play" {
+  opening = Talk.new(:surprise, for_cousin(), 3)
+  gift = find(for_cousin(), each(gifts.Item.apron, gifts.Item.banjo))
+  expect is_solvable(opening, gift, :careful)
+  expect not is_solvable(opening, gift, :heedless) and not is_solvable(opening, gift, :passive)
+  expect is_solvable(Talk { ..opening, party: :with_cousin }, gift, :passive)
+}
+
+test "careful play doesn't win a surprise if it has no safe remark, though luck might" {
+  // The cousin would know the mug already. If it's the kite, the twin says so at once.
+  shelf = [kite, mug, hat, Gift { item: :drum, color: :blue, price: :fifteen }]
+  opening = Talk.new(:surprise, shelf, 3)
+  expect Play.careful.remarks(opening, :color(:red)).is_empty()
+  expect is_solvable(opening, kite, :passive) and not is_solvable(opening, kite, :careful)
 }
