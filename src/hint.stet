@@ -1,23 +1,29 @@
 // Advice for a player who is stuck. It's given the player's detail, and never the gift.
 import ./gifts { Detail }
 import ./logic { Remark, would_know }
-import ./talk { Talk, choose_remark, useful_remarks }
+import ./solver { Play }
+import ./talk { Talk, choose_remark, has_safe_remark, useful_remarks }
 
-pub type Hint = name_it | guess | listen | say(Remark)
+// A remark is a risk if it's made at a surprise, and nothing is safe.
+pub type Hint = name_it | guess | listen | say(Remark) | risk(Remark)
 
 pub fn suggest(talk: Talk, detail: Detail) -> Hint {
   claim (result is :name_it) == would_know(talk.clues.possible, detail)
   claim if result is not :name_it {
     (result is :guess) == (talk.turns_left == 0)
-      and (result is :say(_)) == (talk.turns_left > 0 and talk.speaker is :player)
+      and (result is :say(_) | :risk(_)) == (talk.turns_left > 0 and talk.speaker is :player)
   }
 
-  claim if result is :say(remark) {
-    useful_remarks(talk.party, talk.clues, :player, detail).has(remark)
+  claim if result is :say(remark) { Play.careful.remarks(talk, detail).has(remark) }
+  claim if result is :risk(remark) {
+    talk.party is :surprise
+      and not has_safe_remark(talk.party, talk.clues, :player, detail)
+      and useful_remarks(talk.party, talk.clues, :player, detail).has(remark)
   }
 
   if talk.clues.knows(detail) { return :name_it }
   if talk.is_over() { return :guess }
   if talk.speaker is not :player { return :listen }
-  :say(choose_remark(talk.party, talk.clues, :player, detail))
+  remark = choose_remark(talk.party, talk.clues, :player, detail)
+  if Play.careful.remarks(talk, detail).is_empty() { :risk(remark) } else { :say(remark) }
 }

@@ -89,5 +89,6 @@ pub fn advice(party: Party, given: Hint) -> Text {
     :guess => "The talk didn't settle it, so you'll have to guess."
     :listen => "Wait for the answer."
     :say(remark) => "Try saying: {sentence(party, Line { speaker: :player, remark })}"
+    :risk(remark) => "Nothing is safe now. {advice(party, :say(remark))}"
   }
 }

@@ -60,3 +60,4 @@ expect reason(Line { speaker: :twin, remark: :doesnt_know(:cousin) })
 expect belief(cheryl()[..1]) == "it's the apron!"
 expect belief(cheryl()[..3]) == "apron, atlas or banjo"
 expect detail(:price(:ten)) == "$10"
+expect advice(:surprise, :risk(:dont_know)) == "Nothing is safe now. Try saying: I don't know."
