@@ -14,6 +14,8 @@ pub table Level | title: Str        | party: Party | is_guided: Bool | turns: Si
   cousin_visits | "A cousin visits" | :with_cousin | true            | 3
   three_heads   | "Three heads"     | :with_cousin | false           | 3
   whole_shop    | "The whole shop"  | :with_cousin | false           | 4
+  the_surprise  | "The surprise"    | :surprise    | true            | 3
+  not_a_word    | "Not a word"      | :surprise    | false           | 3
 }
 
 // At least `choices` gifts have the player's color, and none of those is sure to be learned in
@@ -27,6 +29,8 @@ table shape_of(level: Level) -> Shape {
   :cousin_visits => Shape { colors: 4, prices: 4, gifts: 10, choices: 3, depth: 2 }
   :three_heads   => Shape { colors: 4, prices: 5, gifts: 12, choices: 3, depth: 2 }
   :whole_shop    => Shape { colors: 5, prices: 5, gifts: 15, choices: 4, depth: 2 }
+  :the_surprise  => Shape { colors: 4, prices: 4, gifts: 10, choices: 2, depth: 1 }
+  :not_a_word    => Shape { colors: 4, prices: 5, gifts: 12, choices: 3, depth: 1 }
 }
 
 // The play that has to be enough to win. Only the first level forgives a wasted turn.
@@ -78,6 +82,12 @@ fn random_shelf(shape: Shape, edit rng: Rng) -> List<Gift> {
   shelf.sorted_by(gift => (Int(gift.color), Int(gift.price)))
 }
 
+// At a surprise, what the player says has to matter. `choices` has the gifts of their color.
+fn needs_care(opening: Talk, choices: [Gift]) -> Bool {
+  not choices.any(gift => is_solvable(opening, gift, :passive))
+    and not choices.all(gift => is_solvable(opening, gift, :heedless))
+}
+
 // Tries shelves until one suits the level. The real gift is drawn last, so the way that shelves are
 // chosen doesn't favor one gift of the player's color over another.
 pub fn deal(level: Level, edit rng: Rng) -> Round {
@@ -95,6 +105,16 @@ pub fn deal(level: Level, edit rng: Rng) -> Round {
     }
   }
 
+  // At a surprise, "I don't know" alone never wins, and play that's heedless of safety can lose.
+  claim if level.party is :surprise {
+    (every gift in result.shelf {
+      if gift.has(result.player_detail()) { not solver.will_be_won(result.talk, gift, :passive) }
+    })
+      and any gift in result.shelf {
+        gift.has(result.player_detail()) and not solver.will_be_won(result.talk, gift, :heedless)
+      }
+  }
+
   // A shelf that needed no talk would be solvable too.
   claim not would_know(result.shelf, result.player_detail())
 
@@ -106,9 +126,10 @@ pub fn deal(level: Level, edit rng: Rng) -> Round {
     choices = opening.clues.candidates(:color(Color.all[rng.below(shape.colors)]))
     if choices.size >= shape.choices
         and choices.all(gift => is_solvable(opening, gift, level.play()))
-        and not choices.any(gift => is_solvable(hurried, gift, :careful)) {
+        and not choices.any(gift => is_solvable(hurried, gift, :careful))
+        and (level.party is not :surprise or needs_care(opening, choices)) {
       prove every gift in choices { solver.will_be_won(opening, gift, :careful) } by {
-        solver.care_does_no_harm(opening, gift)
+        if level is :first_words { solver.care_does_no_harm(opening, gift) }
       }
 
       return Round.new(opening, choices[rng.below(choices.size)])

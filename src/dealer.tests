@@ -9,15 +9,19 @@ test "every level deals a full shelf, with no name or place used twice" {
   expect round.shelf.size == shape.gifts
   expect Set.of(round.shelf.map(gift => gift.item)).size == shape.gifts
   expect Set.of(round.shelf.map(gift => (gift.color, gift.price))).size == shape.gifts
-  expect round.talk.clues.candidates(round.player_detail()).size >= 2
+  expect round.talk.clues.candidates(round.player_detail()).size
+    >= if level is :not_a_word { 3 } else { 2 }
 }
 
-test "useful remarks win every level, and a slow listener agrees after each line" {
+expect [shape_of(:the_surprise).gifts, shape_of(:not_a_word).gifts] == [10, 12]
+
+test "careful play wins every level, and a slow listener agrees after each line" {
   set_time_limit(120s)
   var rng = random.new(each(0..10))
   var round = deal(each(Level.all), edit rng)
   while not round.talk.is_over() {
     if round.is_players_turn() {
+      if round.talk.party is :surprise and round.talk.clues.knows(round.player_detail()) { break }
       round.say(rng.choice(round.remarks(:careful)) else panic("there's nothing to say"))
     } else {
       round.hear_reply()
@@ -59,7 +63,7 @@ test "round 1 starts unsolved, and any true remarks settle any gift of your colo
 }
 
 test "a seed starts rounds 2 to 6 on the shelves that it always has" {
-  dealt = Level.all[1..].map(level => {
+  dealt = Level.all[1..6].map(level => {
     var rng = random.new(1)
     round = deal(level, edit rng)
     "{round.name_gift(round.shelf[0]).gift.item.name}: {names(round.shelf)}"
@@ -74,11 +78,12 @@ test "a seed starts rounds 2 to 6 on the shelves that it always has" {
   ]
 }
 
-expect Level.all.map(level => level.turns) == [2, 3, 3, 3, 3, 4]
+expect Level.all.map(level => level.turns) == [2, 3, 3, 3, 3, 4, 3, 3]
 
-expect Level.all.filter(level => level.party.has_cousin).map(level => level.number()) == [4, 5, 6]
+expect Level.all.filter(level => level.party.has_cousin).map(level => level.number())
+  == [4, 5, 6, 7, 8]
 
-expect Level.all.filter(level => level.is_guided).map(level => level.number()) == [1, 4]
+expect Level.all.filter(level => level.is_guided).map(level => level.number()) == [1, 4, 7]
 
 test "a gift's place on the shelf doesn't tell whether it's the real one" {
   set_time_limit(120s)

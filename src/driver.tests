@@ -45,9 +45,9 @@ pub fn Game.wait_for_reply(edit self) {
   _ = @frame()
 }
 
-// Says something useful, and waits for the replies.
+// Says something careful if it can, and waits for the replies.
 pub fn Game.take_turn(edit self) {
-  remark = @app.round.remarks(:careful)[0]
+  remark = @app.round.remarks(:careful).first() else @app.round.remarks(:heedless)[0]
   index = @app.level.party.remarks(:player).find(remark) else panic("it isn't on the menu")
   _ = @press("{index + 1}")
   while @app.round.is_computers_turn() { @wait_for_reply() }

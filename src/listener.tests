@@ -30,3 +30,20 @@ pub fn listen(shelf: [Gift], lines: [Line]) -> List<Gift> {
 
   stages[lines.size]
 }
+
+// Lists the gifts that the last speaker can't tell from `like`, and that are left alone in their
+// wrapping. The last line was safe if there are none.
+pub fn exposed(shelf: [Gift], lines: [Line], like: Gift) -> List<Gift> {
+  left = listen(shelf, lines)
+  look_alikes(left, like, lines[lines.size - 1].speaker)
+    .filter(gift => look_alikes(left, gift, :cousin).size == 1)
+}
+
+// Returns the first line after which the cousin knew the real gift.
+pub fn cousin_known_since(shelf: [Gift], lines: [Line], real: Gift) -> Int? {
+  for count in 0..=lines.size {
+    if look_alikes(listen(shelf, lines[..count]), real, :cousin).size == 1 { return count }
+  }
+
+  none
+}

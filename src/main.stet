@@ -18,7 +18,7 @@ claim never uses App.name_gift except [view.name_input]
 // Every round that's played comes from the dealer, which has checked that it can be solved.
 claim never uses Round.new except [dealer.deal]
 
-type RoundNumber = Int where 1 <= it <= Level.all.size, "must be from 1 to 6"
+type RoundNumber = Int where 1 <= it <= Level.all.size, "must be from 1 to 8"
 
 // Work out which gift it is, from what your twin doesn't know.
 data Options {

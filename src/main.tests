@@ -49,6 +49,6 @@ test "--round and --seed choose the first shelf" {
 
 test "a round that doesn't exist is refused" {
   run_as_written()
-  Env.arguments = ["--round", each("0", "7")]
-  expect main() == 2 and Log.lines.any(line => line.contains("from 1 to {Level.all.size}"))
+  Env.arguments = ["--round", each("0", "9")]
+  expect main() == 2 and Log.lines.any(line => line.contains("must be from 1 to 8"))
 }

@@ -96,7 +96,7 @@ test "replies, the wheel and a small window leave the question standing" {
 }
 
 test "q asks in the replay, the rules and the finale, where h has no use" {
-  var game = Game.new(:whole_shop)
+  var game = Game.new(:not_a_word)
   _ = game.win()
   before = game.press(each("", "?", "\r"))
   expect game.press("q").contains(asks_to_quit) and game.press("h") == before
@@ -106,7 +106,7 @@ test "q asks in the replay, the rules and the finale, where h has no use" {
 }
 
 fn at_final_score() -> Game {
-  var game = Game.new(:whole_shop)
+  var game = Game.new(:not_a_word)
   _ = game.win()
   expect game.press("\r").contains("n new game")
   game

@@ -156,7 +156,7 @@ test "hints cost one star, untruths another, and a guess all of them" {
   expect game.press("\r").contains("★★★")
 }
 
-test "six deductions finish the game" {
+test "eight deductions finish the game" {
   var game = Game.new(:first_words)
   _ = game.press("hh")
   var unwrapped = List<Gift>()
@@ -172,7 +172,7 @@ test "six deductions finish the game" {
     expect rows[index].contains("the {gift.color.name} {gift.item.name}")
   }
 
-  expect screen.contains("You earned 17 of 18 stars.")
+  expect screen.contains("You earned 23 of 24 stars.")
   expect game.press("nn").contains("Round 1") and game.app.scores.is_empty()
 }
 

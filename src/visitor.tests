@@ -6,11 +6,17 @@ import ./dealer { Level }
 import ./driver { Game, right }
 import ./english
 import ./gifts { Color, Gift, Person }
-import ./listener { listen, look_alikes }
+import ./listener { cousin_known_since, exposed, listen, look_alikes }
 import ./logic { Line }
 import ./reader
 
-type Visitor { shelf: List<Gift>, color: Color, people: List<Person>, heard: List<Line> = [] }
+type Visitor {
+  shelf: List<Gift>,
+  color: Color,
+  people: List<Person>,
+  is_surprise: Bool,
+  heard: List<Line> = [],
+}
 
 fn Visitor.new(frame: Frame) -> Visitor {
   Visitor {
@@ -21,6 +27,7 @@ fn Visitor.new(frame: Frame) -> Visitor {
     } else {
       [:player, :twin]
     },
+    is_surprise: frame.text().contains("Round 7") or frame.text().contains("Round 8"),
   }
 }
 
@@ -59,14 +66,21 @@ fn Visitor.worth(self, sentence: Str) -> Worth {
   if left == @left() { :idle } else { :informative }
 }
 
-// A careful visitor rules a gift out whenever they can, and a careless one says anything that's
-// true.
+fn Visitor.is_safe(self, sentence: Str) -> Bool {
+  exposed(@shelf, @heard + [@understand(:player, sentence)], @candidates()[0]).is_empty()
+}
+
+// A careful visitor rules a gift out whenever they can, and at a surprise keeps to the safe remarks
+// if there are any. A careless one says anything that's true.
 type Manner = careful | careless
 
 fn Visitor.options(self, frame: Frame, manner: Manner) -> List<reader.Offer> {
   truths = reader.menu(frame).filter(offer => @worth(offer.sentence) is not :unsayable)
-  informative = truths.filter(offer => @worth(offer.sentence) is :informative)
-  if manner is :careless or informative.is_empty() { truths } else { informative }
+  if manner is :careless { return truths }
+  safe = truths.filter(offer => @is_surprise and @is_safe(offer.sentence))
+  allowed = if safe.is_empty() { truths } else { safe }
+  informative = allowed.filter(offer => @worth(offer.sentence) is :informative)
+  if informative.is_empty() { allowed } else { informative }
 }
 
 // Tries every remark that ought to be refused, and then makes one that ought not to be.
@@ -117,7 +131,8 @@ fn Visitor.check_deductions(self, frame: Frame, count: Size) {
   }
 }
 
-// Talks until the turns run out, and calls `check` before each line and after the last.
+// Talks until the turns run out, and calls `check` before each line and after the last. At a
+// surprise, a careful visitor stops once they know the gift.
 fn talk(edit game: Game, manner: Manner, seed: Int, check: fn(edit Game, Visitor)) -> Visitor {
   var visitor = Visitor.new(game.frame()), rng = random.new(seed)
   limit = game.app.level.turns
@@ -126,6 +141,10 @@ fn talk(edit game: Game, manner: Manner, seed: Int, check: fn(edit Game, Visitor
       expect game.press("").contains("Turn {turn} of {limit}")
       check(edit game, visitor)
       if speaker is :player {
+        if visitor.is_surprise and manner is :careful and visitor.candidates().size == 1 {
+          return visitor
+        }
+
         visitor.speak(edit game, manner, edit rng)
       } else {
         game.wait_for_reply()
@@ -219,7 +238,10 @@ test "a hint's marks and advice are what the visitor could have worked out" {
     } else if visitor.heard.size % visitor.people.size != 0 {
       expect advice == "Wait for the answer."
     } else {
-      expect visitor.options(frame, :careful).any(offer => advice == "Try saying: {offer.sentence}")
+      expect visitor.options(frame, :careful).any(offer => {
+        is_risk = visitor.is_surprise and not visitor.is_safe(offer.sentence)
+        advice == "{if is_risk { "Nothing is safe now. " } else { "" }}Try saying: {offer.sentence}"
+      })
     }
   })
 }
@@ -250,6 +272,9 @@ test "the verdict and each step of the replay agree with the visitor" {
     "No, it isn't the {named.item.name}. It's the {real.item.name}."
   } else if candidates.size > 1 {
     "A lucky guess! It's the {real.item.name},"
+  } else if visitor.is_surprise
+      and cousin_known_since(visitor.shelf, visitor.heard, real) is some(number) {
+    "It's the {real.item.name}, but Cousin has known since line {number}."
   } else {
     "Yes, it's the {real.item.name}!"
   }

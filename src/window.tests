@@ -45,8 +45,9 @@ test "every screen gives way, and comes back as it was" {
     "name" => _ = game.press("\rrob")
     "replay" => _ = game.win()
     else => {
+      game = Game.new(:not_a_word)
       _ = game.win()
-      _ = game.press("\r")
+      expect game.press("\r").contains("You earned")
     }
   }
 
