@@ -105,8 +105,14 @@ fn panel_rows(frame: Frame, side: Side) -> List<Text> {
     .filter(row => not row.is_empty())
 }
 
-// A line of the conversation, and the names that are listed under it.
-pub data Said { number: Int, speaker: Person, sentence: Text, ruled_out: Text = "" }
+// A line of the conversation, and what's written under it.
+pub data Said {
+  number: Int,
+  speaker: Person,
+  sentence: Text,
+  ruled_out: Text = "",
+  warning: Text = "",
+}
 
 pub fn conversation(frame: Frame) -> List<Said> {
   var lines = List<Said>()
@@ -115,7 +121,11 @@ pub fn conversation(frame: Frame) -> List<Said> {
     if words[0].to_int() is some(number) {
       lines.push(Said { number, speaker: english.person(words[1]), sentence: words[2..].join(" ") })
     } else if edit lines.last() is some(said) {
-      said.ruled_out = row.strip_prefix("× ") else "{said.ruled_out} {row}"
+      if row.starts_with("! ") or not said.warning.is_empty() {
+        said.warning = row.strip_prefix("! ") else "{said.warning} {row}"
+      } else {
+        said.ruled_out = row.strip_prefix("× ") else "{said.ruled_out} {row}"
+      }
     }
   }
 

@@ -147,6 +147,25 @@ pub fn Round.ruled_out_by(self, number: Int) -> List<Gift> {
   @shelf.filter(gift => @line_against(gift) == number)
 }
 
+// If this line is an unsafe one of the player's at a surprise, lists the gifts of their color that
+// it left alone in their wrapping.
+pub fn Round.warning_for(self, number: Int) -> List<Gift> {
+  require 1 <= number <= @history.size
+  claim every gift: Gift {
+    left = @clues_after(number).possible
+    result.has(gift)
+      == (@talk.party is :surprise
+        and @history[number - 1].line.speaker is :player
+        and left.has(gift)
+        and gift.has(@player_detail())
+        and would_know(left, gift.detail(:cousin)))
+  }
+
+  spoken = @history[number - 1]
+  if @talk.party is not :surprise or spoken.line.speaker is not :player { return [] }
+  spoken.before.exposed_by(spoken.line, @player_detail())
+}
+
 // This is the same round, one line later.
 spec fn Round.follows(self, earlier: Round) -> Bool {
   @secret == earlier.secret
@@ -307,6 +326,12 @@ pub spec fn Round.looks_like(self, other: Round) -> Bool {
 pub proof fn refusal_gives_nothing_away(a: Round, b: Round, remark: Remark) {
   require a.talk == b.talk and a.secret.color == b.secret.color
   claim a.refusal(remark) == b.refusal(remark)
+}
+
+// Nor does a warning, so it can't tell the player whether the cousin really knows.
+pub proof fn warning_gives_nothing_away(a: Round, b: Round, number: Int) {
+  require a.looks_like(b) and 1 <= number <= a.history.size
+  claim a.warning_for(number) == b.warning_for(number)
 }
 
 // The talk ends when everybody has spoken as often as the turn limit allows: no sooner, and no

@@ -26,6 +26,7 @@ test "the header and the pointer give the real gift's color" {
   expect reader.pointed_colors(frame) == [game.real_gift().color]
   expect frame.text().contains("Twin knows its price.")
   expect frame.text().contains("Cousin knows its wrapping") == (game.app.level.number() >= 4)
+  expect frame.text().contains("Cousin mustn't find out") == (game.app.level.number() >= 7)
 }
 
 test "the pencil starts on the first gift, whichever is real, and marks just the gift it's on" {

@@ -29,6 +29,7 @@ const arrows: [(tui.Key, Direction); 4] = [
 const bold = Style { bold: true }
 const dim = Style { dim: true }
 const accent = Style { color: :cyan, bold: true }
+const alert = Style { color: :yellow, bold: true }
 
 // This runs again after every key or timer, so it changes the state only inside handlers.
 pub fn show(edit app: App) {
@@ -162,6 +163,11 @@ fn header(app: App) {
     ],
     wraps: false,
   )
+
+  // These shelves have a color fewer than round 6's, which leaves room for the row.
+  if app.level.party is :surprise {
+    ui.label(" The gift is a surprise: Cousin mustn't find out!", style: Style { color: :yellow })
+  }
 }
 
 fn mark(app: App, gift: Gift) -> Mark {
@@ -202,7 +208,10 @@ fn conversation(app: App) {
         Run { text: line.speaker.title.pad_end(7), style: accent },
         Run { text: wording.sentence(round.talk.party, line) },
       ])
-      if app.shows_deductions() { ruled_out(round, index + 1) }
+      if app.shows_deductions() {
+        ruled_out(round, index + 1)
+        warning(round.warning_for(index + 1))
+      }
     })
   })
 }
@@ -212,6 +221,15 @@ fn ruled_out(round: Round, number: Int) {
   ui.row(() => {
     ui.label("× ", style: dim, align: :right, width: :fixed(12))
     ui.text(if gone.is_empty() { "nothing" } else { wording.names(gone) }, style: dim, width: :fill)
+  })
+}
+
+// This is indented less than the crosses, so that any two names fit on its row.
+fn warning(exposed: [Gift]) {
+  if exposed.is_empty() { return }
+  ui.row(() => {
+    ui.label("! ", style: alert, align: :right, width: :fixed(5))
+    ui.text("Cousin would know: {wording.names(exposed)}", style: alert, width: :fill)
   })
 }
 
@@ -304,7 +322,7 @@ fn ask(app: App, request: Request) {
     :new_game => "Press n again for a new game."
   }
 
-  ui.label(text, style: Style { color: :yellow, bold: true })
+  ui.label(text, style: alert)
 }
 
 fn advice(app: App) {

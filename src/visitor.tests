@@ -27,7 +27,7 @@ fn Visitor.new(frame: Frame) -> Visitor {
     } else {
       [:player, :twin]
     },
-    is_surprise: frame.text().contains("Round 7") or frame.text().contains("Round 8"),
+    is_surprise: frame.text().contains("Cousin mustn't find out"),
   }
 }
 
@@ -106,7 +106,15 @@ fn Visitor.check_conversation(self, frame: Frame, count: Size) {
   expect (lines.last()?.number else 0) == count
 }
 
-// Checks the game's own crosses after the first `count` lines, and its reason for the latest.
+// Returns what ought to be under the line with this number, after its crosses.
+fn Visitor.warning(self, number: Int) -> Text {
+  if not @is_surprise or @heard[number - 1].speaker is not :player { return "" }
+  names = exposed(@shelf, @heard[..number], @candidates()[0]).map(gift => gift.item.name)
+  if names.is_empty() { "" } else { "Cousin would know: {names.join(", ")}" }
+}
+
+// Checks the game's own crosses and warnings after the first `count` lines, and its reason for the
+// latest.
 fn Visitor.check_deductions(self, frame: Frame, count: Size) {
   losses = List.filled_by(count + 1, number => @lost_to(number))
   for drawn in reader.shelf(frame) {
@@ -118,6 +126,7 @@ fn Visitor.check_deductions(self, frame: Frame, count: Size) {
   for said in reader.conversation(frame) {
     names = losses[said.number].map(gift => gift.item.name)
     expect said.ruled_out == if names.is_empty() { "nothing" } else { names.join(", ") }
+    expect said.warning == @warning(said.number)
   }
 
   if count == 0 { return }
@@ -174,6 +183,7 @@ test "every line on the screen is true, and every cross follows from the lines" 
       visitor.check_deductions(frame, visitor.heard.size)
     } else {
       expect not frame.text().contains("×") and not drawn.any(cell => cell.style.strike)
+      expect not frame.text().contains("would know")
     }
   })
 }
