@@ -19,6 +19,9 @@ pub type Phase =
   | replay(ending: Reveal, lines_shown: Size)
   | finished
 
+// Only a level that's a surprise has the second page of rules.
+pub type RulesPage = basics | surprise
+
 pub data App {
   rng: Rng,
   level: Level,
@@ -31,16 +34,22 @@ pub data App {
   took_hint: Bool = false,
   tried_untruth: Bool = false,
   scores: List<Score>,
-  is_reading_rules: Bool = false,
+  rules_page: RulesPage? = none,
 }
 
 pub fn App.new(level: Level, seed: Int) -> App {
-  App { ..start(level, random.new(seed), []), is_reading_rules: true }
+  App { ..start(level, random.new(seed), []), rules_page: :basics }
 }
 
 fn start(level: Level, take rng: Rng, take scores: List<Score>) -> App {
   round = deal(level, edit rng)
   App { rng, level, pencil: Pencil { at: round.shelf[0] }, round, scores }
+}
+
+pub fn App.is_reading_rules(self) -> Bool { @rules_page is not none }
+
+pub fn App.next_rules_page(self) -> RulesPage? {
+  if @rules_page == :basics and @level.party is :surprise { :surprise } else { none }
 }
 
 // Returns what this round is still worth.
@@ -145,7 +154,10 @@ pub fn App.move_on(edit self) {
 
   @scores.push(Score { level: @level, gift: ending.gift, stars: @stars() })
   match @level.next() {
-    some(level) => self = start(level, @rng, @scores)
+    some(level) => {
+      self = start(level, @rng, @scores)
+      if level is :the_surprise { @rules_page = :surprise }
+    }
     none => @enter(:finished)
   }
 }

@@ -19,8 +19,12 @@ pub data Game { app: App, session: ui.Session }
 
 pub fn Game.new(level: Level, seed: Int = 1) -> Game {
   var game = Game { app: App.new(level, seed), session: ui.Session.new((80, 24)) }
-  _ = game.press("\r")  // This closes the rules.
+  game.close_rules()
   game
+}
+
+pub fn Game.close_rules(edit self) {
+  while @app.is_reading_rules() { _ = @press("\r") }
 }
 
 pub fn Game.frame(edit self) -> tui.Frame {

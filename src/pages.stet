@@ -27,6 +27,25 @@ const keys = """
   q twice  quit              ?              read this again
   """
 
+const surprise_goal = "This time the gift is for Cousin, who has only glimpsed its wrapping, and "
+  + "who hears everything. You win only if you work the gift out, and Cousin doesn't know it when "
+  + "you name it. Twin is in on it."
+
+const safety = "A remark is safe if, once it's heard, each gift that's left of your color still "
+  + "shares its wrapping with another that's left."
+
+const surprise_example = """
+          $5      $10      You know it's red: the kite or the mug.
+  red     ● kite  ▲ mug    "I don't know." rules out the hat, and leaves
+  blue    ▲ hat            the mug as the only ▲. That's unsafe.
+  green   ● vase  ● drum   "I'm sure Twin doesn't know." is safe.
+  """
+
+const careful_play = "Ruling gifts out is no longer enough. Make a safe remark each turn, one that "
+  + "rules a gift out if a safe one can, and name the gift as soon as you know it. That always "
+  + "wins. An unsafe remark costs nothing by itself, but Cousin may find out, and the talk goes "
+  + "on even then."
+
 pub fn stars(count: Size) -> Text { "★".repeat(count) + "☆".repeat(max_stars - count) }
 
 fn page(title: Str, margin_rows: Size, content: fn()) {
@@ -50,6 +69,15 @@ pub fn rules() {
     figure(example, Style { color: :yellow })
     ui.text(goal)
     figure(keys, Style { color: :cyan })
+  })
+}
+
+pub fn surprise_rules() {
+  page("Keep the surprise from Cousin", margin_rows: 0, () => {
+    ui.text(surprise_goal)
+    ui.text(safety)
+    figure(surprise_example, Style { color: :yellow })
+    ui.text(careful_play)
   })
 }
 

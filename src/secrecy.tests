@@ -16,7 +16,7 @@ type Worlds { games: List<Game> }
 fn Worlds.new(dealt: App) -> Worlds {
   opening = dealt.round.talk
   games = opening.clues.candidates(dealt.round.player_detail()).map(gift => Game {
-    app: App { ..dealt, round: Round.new(opening, gift), is_reading_rules: false },
+    app: App { ..dealt, round: Round.new(opening, gift), rules_page: none },
     session: ui.Session.new((80, 24)),
   })
 
@@ -76,6 +76,7 @@ fn Worlds.fidget(edit self) {
     @press(keys)
   }
 
+  if @games[0].app.is_reading_rules() { @press(escape) }
   for keys in ["\r", "m", "\r", escape] { @press(keys) }
   for index, remark in @round().talk.party.remarks(:player) {
     if @round().refusal(remark) is not none { @press("{index + 1}") }

@@ -72,18 +72,24 @@ fn is_pressed_twice(edit app: App, request: Request) -> Bool {
 }
 
 fn reply_timer(edit app: App) {
-  if app.is_reading_rules or app.phase is not :talking { return }
+  if app.is_reading_rules() or app.phase is not :talking { return }
   if app.round.is_computers_turn() and ui.after("reply {app.round.history.size}", thinking_time) {
     app.hear_reply()
   }
 }
 
 fn current_screen(edit app: App) {
-  if app.is_reading_rules {
-    pages.rules()
+  if app.rules_page is some(page) {
+    match page {
+      :basics => pages.rules()
+      :surprise => pages.surprise_rules()
+    }
+
     visible_if(false, () => conversation(app))
-    if ui.is_pressed(:enter, help: "play") or ui.is_pressed(:escape) {
-      app.is_reading_rules = false
+    next = app.next_rules_page()
+    if ui.is_pressed(:enter, help: if next is none { "play" } else { "next page" })
+        or ui.is_pressed(:escape) {
+      app.rules_page = next
     }
   } else {
     match app.phase {
@@ -101,8 +107,8 @@ fn current_screen(edit app: App) {
   }
 
   if app.phase is not :naming(_) {
-    if not app.is_reading_rules and ui.is_pressed(:char('?'), help: "rules") {
-      app.is_reading_rules = true
+    if not app.is_reading_rules() and ui.is_pressed(:char('?'), help: "rules") {
+      app.rules_page = :basics
     }
 
     if is_pressed_twice(edit app, :quit) { ui.quit() }
@@ -116,12 +122,13 @@ fn footer(app: App) {
     ui.label(" ")
 
     // These two pages have no row of advice to ask in.
-    if (app.is_reading_rules or app.phase is :finished) and app.question.pending is some(request) {
+    if (app.is_reading_rules() or app.phase is :finished)
+        and app.question.pending is some(request) {
       return ask(app, request)
     }
 
     // With an entry each in the key help, these two wouldn't fit in the row.
-    if app.phase is :replay(_, _) and not app.is_reading_rules {
+    if app.phase is :replay(_, _) and not app.is_reading_rules() {
       ui.styled_text([Run { text: "up/down" }, Run { text: " more  ", style: dim }], wraps: false)
     }
 

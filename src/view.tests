@@ -164,6 +164,7 @@ test "eight deductions finish the game" {
     unwrapped.push(game.real_gift())
     _ = game.win()
     _ = game.press("\r")
+    game.close_rules()
   }
 
   screen = game.press("")

@@ -39,8 +39,12 @@ test "the twin waits while the window is too small" {
 
 test "every screen gives way, and comes back as it was" {
   var game = Game.new(:whole_shop)
-  match each("rules", "marks", "name", "replay", "finale") {
+  match each("rules", "second page", "marks", "name", "replay", "finale") {
     "rules" => _ = game.press("?")
+    "second page" => {
+      game = Game.new(:the_surprise)
+      expect game.press("?\r").contains("Keep the surprise")
+    }
     "marks" => _ = game.press("1 ")
     "name" => _ = game.press("\rrob")
     "replay" => _ = game.win()
