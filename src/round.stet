@@ -1,9 +1,9 @@
 // One round: a shelf, the real gift, and the conversation so far. Only this module can see the real
 // gift until the player has named one.
 import ./gifts { Detail, Gift, Person }
-import ./logic { Clues, Line, Remark, contradicts, is_truthful, would_be_sure, would_know }
+import ./logic { Clues, Line, Remark, contradicts, is_safe, is_truthful, would_be_sure, would_know }
 import ./solver { Play, knowledge_lasts, will_be_won }
-import ./talk { Party, Talk, choose_remark }
+import ./talk { Party, Talk, choose_remark, has_safe_remark }
 
 // A line, with what everyone knew when it was spoken.
 pub data Spoken { before: Clues, line: Line }
@@ -161,6 +161,11 @@ pub fn Round.warning_for(self, number: Int) -> List<Gift> {
         and would_know(left, gift.detail(:cousin)))
   }
 
+  claim if @talk.party is :surprise and @history[number - 1].line.speaker is :player {
+    result.is_empty()
+      == is_safe(@history[number - 1].before, @history[number - 1].line, @player_detail())
+  }
+
   spoken = @history[number - 1]
   if @talk.party is not :surprise or spoken.line.speaker is not :player { return [] }
   spoken.before.exposed_by(spoken.line, @player_detail())
@@ -223,6 +228,13 @@ pub fn Round.hear_reply(edit self) {
   require @is_computers_turn()
   claim @follows(old self)
 
+  // At a surprise, the twin's line is safe if any true remark of theirs would be.
+  claim if @talk.party is :surprise and old @talk.speaker is :twin {
+    (clues, price) = (old @talk.clues, @secret.detail(:twin))
+    @history.last() is some(spoken)
+      and is_safe(clues, spoken.line, price) == has_safe_remark(:surprise, clues, :twin, price)
+  }
+
   // The cousin's reply spoils nothing, so a player who has just learned the gift needn't hurry.
   claim if old @talk.speaker is :cousin or not (old self).must_be_named() {
     every play: Play {
@@ -237,8 +249,29 @@ spec fn Round.cousin_knows_after(self, count: Int) -> Bool {
   would_know(clues_at(@history, @talk, count).possible, @secret.detail(:cousin))
 }
 
+proof fn cousin_never_forgets(round: Round, earlier: Int, later: Int) {
+  require 0 <= earlier <= later <= round.history.size
+  decreases later
+  claim if round.cousin_knows_after(earlier) { round.cousin_knows_after(later) }
+
+  if earlier < later { cousin_never_forgets(round, earlier, later - 1) }
+}
+
 // Returns how many lines had been spoken when the cousin first knew the gift, if they know it.
 fn Round.cousin_known_since(self) -> Size? {
+  claim if result is some(number) { number <= @history.size }
+  claim every count in 0..=@history.size {
+    @cousin_knows_after(count) == (result is some(number) and number <= count)
+  }
+
+  prove every later in 0..=@history.size {
+    every earlier in 0..=later {
+      if @cousin_knows_after(earlier) { @cousin_knows_after(later) }
+    }
+  } by {
+    cousin_never_forgets(self, earlier, later)
+  }
+
   if not @talk.clues.knows(@secret.detail(:cousin)) { return none }
   @history.find_where(spoken => spoken.before.knows(@secret.detail(:cousin))) else @history.size
 }
@@ -357,5 +390,5 @@ pub proof fn on_track_has_safe_remark(round: Round) {
   require round.talk.party is :surprise and round.is_on_track(:careful)
   require round.is_players_turn() and not round.must_be_named()
 
-  claim talk.has_safe_remark(:surprise, round.talk.clues, :player, round.player_detail())
+  claim has_safe_remark(:surprise, round.talk.clues, :player, round.player_detail())
 }
