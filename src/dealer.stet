@@ -40,6 +40,8 @@ fn Level.play(self) -> Play {
 
 pub fn Level.number(self) -> Int { Int(self) + 1 }
 
+claim every level: Level { (level.party is :surprise) == (level.number() is 7 | 8) }
+
 pub fn Level.next(self) -> Level? { Level.all.get(Int(self) + 1) }
 
 // No two gifts share a name, or both a color and a price. Otherwise one couldn't be typed, or

@@ -3,7 +3,7 @@
 import ./gifts { Detail, Gift, Person }
 import ./logic { Clues, Line, Remark, contradicts, is_safe, is_truthful, would_be_sure, would_know }
 import ./solver { Play, knowledge_lasts, will_be_won }
-import ./talk { Party, Talk, choose_remark, has_safe_remark }
+import ./talk { Party, Talk, choose_remark, has_safe_remark, is_discreet }
 
 // A line, with what everyone knew when it was spoken.
 pub data Spoken { before: Clues, line: Line }
@@ -228,11 +228,12 @@ pub fn Round.hear_reply(edit self) {
   require @is_computers_turn()
   claim @follows(old self)
 
-  // At a surprise, the twin's line is safe if any true remark of theirs would be.
+  // At a surprise, the twin's line is discreet if any true remark of theirs would be safe.
   claim if @talk.party is :surprise and old @talk.speaker is :twin {
     (clues, price) = (old @talk.clues, @secret.detail(:twin))
     @history.last() is some(spoken)
-      and is_safe(clues, spoken.line, price) == has_safe_remark(:surprise, clues, :twin, price)
+      and is_discreet(:surprise, clues, spoken.line, price)
+        == has_safe_remark(:surprise, clues, :twin, price)
   }
 
   // The cousin's reply spoils nothing, so a player who has just learned the gift needn't hurry.

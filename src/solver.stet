@@ -1,7 +1,9 @@
 // Looks ahead through a conversation, to see whether the player is sure to win.
 import ./gifts { Detail, Gift }
-import ./logic { Remark, would_know }
-import ./talk { Talk, choose_remark, discreet_remarks, true_remarks, useful_remarks }
+import ./logic { Line, Remark, would_know }
+import ./talk {
+  Talk, choose_remark, discreet_remarks, is_discreet, is_useful, true_remarks, useful_remarks,
+}
 
 pub type Play =
   | careful   // rules a gift out whenever that can be done, but at a surprise only safely
@@ -11,6 +13,20 @@ pub type Play =
 
 // Lists the remarks that such a player might make now, if they don't know the gift yet.
 pub fn Play.remarks(self, talk: Talk, detail: Detail) -> List<Remark> {
+  // The search and its claims share this list, so a careful remark that it missed would go
+  // unchecked.
+  claim if self is :careful {
+    every remark: Remark {
+      line = Line { speaker: :player, remark }
+      result.has(remark)
+        == if talk.party is :surprise {
+          is_discreet(talk.party, talk.clues, line, detail)
+        } else {
+          is_useful(talk.party, talk.clues, line, detail)
+        }
+    }
+  }
+
   match self {
     :careful if talk.party is :surprise => discreet_remarks(talk.party, talk.clues, :player, detail)
     :careful | :heedless => useful_remarks(talk.party, talk.clues, :player, detail)
