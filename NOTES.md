@@ -23,15 +23,16 @@
   nothing, and capitals don't matter.
 - A wrong name, a lucky guess or a spoiled surprise earns no stars, and deals the same round again
   on a new shelf. The surprise is spoiled if you deduce the gift, but Cousin knows it when you name
-  it. That verdict gives the first line after which Cousin knew. The talk goes on even if Cousin knows.
+  it. That verdict gives the first line after which Cousin knew. The talk goes on even if Cousin
+  knows.
 - An untrue remark is refused, and doesn't use up the turn.
 - A round is worth three stars. Any number of hints costs one, and any number of untrue remarks
   another. Nothing is saved between runs.
 - A hint suggests what to do, and replaces your pencil marks with the right ones. In rounds 7 and 8
   it suggests careful play. If a remark is due and none is safe, it says "Nothing is safe now." and
   suggests what it would in round 6. No remark is due once you know the gift.
-- "I knew you didn't know" answers only the line just before it, which has to be "I don't know". It's
-  about what the speaker knew before hearing that line.
+- "I knew you didn't know" answers only the line just before it, which has to be "I don't know".
+  It's about what the speaker knew before hearing that line.
 - You may reason from what a remark says, but not from why the speaker chose it. The same goes for
   the twin and the cousin.
 - The twin and the cousin make a remark that rules out a gift whenever they can. In rounds 7 and 8
@@ -49,6 +50,7 @@
   That lists the gifts of your color that were then left alone in their wrapping.
 - In rounds 7 and 8 the rules have a second page. Enter and Escape both lead to it from the first,
   and it appears by itself when round 6 leads to 7, but not when a round is dealt again.
+- During play in rounds 7 and 8, the header reminds you that Cousin mustn't find out.
 - Every round starts unsolved. In rounds 2 to 6 it's enough that each of your remarks rules out a
   gift whenever one can, but a wasted turn can lose.
 - While the window is under 80 by 23, only Ctrl-C works. Marks, a half-typed name, a question and

@@ -9,8 +9,14 @@ then shows what everyone could deduce after each line.
     red      kite   mug            Twin: "I don't know."
     blue            hat    vase    At $5, Twin would know. So it's the mug!
 
-There are six rounds. In rounds 1 and 4 the game crosses gifts out and says why. In the others you
-hold the pencil. Round 1 forgives any true remark, but after that a wasted turn can lose.
+There are eight rounds. In rounds 1, 4 and 7 the game crosses gifts out and says why. In the others
+you hold the pencil. Round 1 forgives any true remark, but after that a wasted turn can lose.
+
+In rounds 7 and 8 the gift is a surprise for Cousin, and you win only if Cousin doesn't know it when
+you name it. A remark is *safe* if, once it's heard, each gift that's left with the speaker's detail
+still shares its wrapping with another that's left. Twin keeps to safe remarks when it can. *Careful
+play* is a true, safe remark each turn, which rules out a gift whenever a safe one can, and naming
+the gift once you know it. Round 7 and both replays warn you under each unsafe line of yours.
 
 You may reason from what a remark says, but not from why the speaker chose it.
 
@@ -43,15 +49,23 @@ don't rule out a panic.
   they did. On your turn, no true remark is refused.
 - Your twin and your cousin don't peek. Each would say the same for any other real gift that has
   their detail.
+- In rounds 7 and 8, Twin's remark is safe whenever it has a true, safe one. It then rules out a
+  gift if a safe one can.
 - The game rules a gift out exactly when it contradicts a line, and never rules out the real gift.
   That holds after each line, so it covers the replay too.
 - Everybody speaks once in a turn, in order, and the talk ends exactly at the round's turn limit.
 - No two gifts on a shelf share a name, or both a color and a price. At least two have your color.
 - Only a gift's whole name counts as your try, and that's the gift that is judged. It wins exactly
-  when it's the only one of your color that's left, and only a win leads on to the next round.
+  when it's the only one of your color that's left and, in rounds 7 and 8, Cousin doesn't know it.
+  Only a win leads on to the next round. If you deduced it but Cousin knows, the verdict has the
+  first line after which Cousin knew.
+- In rounds 7 and 8, a line has a warning exactly when it's an unsafe one of yours. That lists just
+  the gifts of your color that it left alone in their wrapping. A hint suggests a remark of careful
+  play if one is due, and says that nothing is safe only when that's so.
 - Take two games that differ only in which gift of your color is real. They still differ only in
   that after a hint, a remark of yours, a refusal or a name that doesn't end the round, and after a
-  reply that's the same line in both.
+  reply that's the same line in both. Their warnings are the same too, even if Cousin knows the gift
+  in only one of them.
 
 The compiler also checks that the function which reveals the gift is reached only from the box where
 you type a name, and that every round comes from the dealer.
@@ -59,24 +73,34 @@ you type a name, and that every round comes from the dealer.
 ## What's checked on every deal
 
 A shelf is dealt only if a search shows that it can be solved in time, for every gift of your color.
-It's proved that the search's answer holds in play: if each of your remarks rules out a gift whenever
-one can, you'll know the gift by the end of the last turn. In round 1 you'll know it whichever true
-remarks you make.
+It's proved that the search's answer holds in play. Up to round 6, if each of your remarks rules out
+a gift whenever one can, you'll know the gift by the end of the last turn. In round 1 you'll know it
+whichever true remarks you make. In rounds 7 and 8, careful play always has a safe remark to make,
+and always wins. You needn't hurry to name the gift, so long as you say nothing more.
+
+In those two rounds the search also has to find that saying only "I don't know" loses for every gift
+of your color, and that playing as in round 6 can lose for at least one. That those games really are
+lost is only tested.
 
 ## What's only tested
 
 - That the screen tells the truth. A test player reads the shelf, the header and the sentences from
   the screen, and plays every round with a slow, separate model of a listener. The crosses, reasons,
-  hints, verdict and replay have to agree with that model. It plays several shelves of each round,
-  at 80 by 24. The whole shelf and every remark are also looked for at sizes from 80 by 23 up.
+  warnings, hints, verdict and replay have to agree with that model. It plays several shelves of
+  each round, at 80 by 24. The whole shelf and every remark are also looked for at sizes from 80 by
+  23 up.
+- Which remark Twin and Cousin prefer. In rounds 7 and 8 a slow model predicts each reply and
+  verdict, in every careful conversation on a dozen shelves of each, and in every conversation on
+  one more.
 - That a window that's too small holds the game, and gives it back as it was.
-- That a name typed outside the name box never quits or takes a hint. Every name is tried, straight
-  after every other. If you've just pressed q or h yourself, a name that begins with that letter
-  does answer the question.
+- That a name typed outside the name box never quits, takes a hint or starts a new game. Every name
+  is tried, straight after every other. If you've just pressed q or h yourself, a name that begins
+  with that letter does answer the question.
 - That the screen doesn't give the gift away. Games that you can't yet tell apart are played side by
   side, and have to match in their text, styles, keys and pauses.
 - That each sentence, each remark in a hint and each reason means what its remark does. These are
   tried for every speaker and remark.
 - That the dealer finds a shelf at all, and, in round 1, that it draws fairly between two gifts of
-  your color.
-- The keys, the pencil, the scrolling, the stars, and that a lost round gets a new shelf.
+  your color. A script checks that rounds 7 and 8 are dealt in under a second.
+- The number of gifts, the rules pages, the keys, the pencil, the scrolling, the stars, and that a
+  lost round gets a new shelf.
