@@ -7,7 +7,8 @@
 3. A gift is crossed out if it contradicts something that was said, and only then.
 4. The real gift is never crossed out, so if I reason correctly I name the right one.
 5. Every shelf that I'm dealt can be solved within the turn limit, whichever gift of my color it is.
-6. The game doesn't give the gift away. A hint or a refusal tells me only what I could have deduced.
+6. The game doesn't give the gift away. A hint or a refusal tells me only what I could have deduced,
+   and whether I'm told that a round can't be won depends only on my color and what has been said.
 7. In round 1, once I've used both turns I can always deduce the gift, whatever true things I said.
 8. Typing a gift's name outside the name box never ends my game, takes a hint or costs a star.
 9. The game never moves on while the window is too small, and otherwise it shows the whole shelf
@@ -15,6 +16,8 @@
 10. In rounds 7 and 8, careful play always wins, and I never win if Cousin knows the gift.
 11. In those rounds Twin never makes an unsafe remark when it has a true, safe one.
 12. Until I name the gift, nothing tells me whether Cousin knows, beyond what I could deduce.
+13. I'm never told that a round can't be won while I could still win it.
+14. I'm never told so in round 1, or while I've only made remarks that a hint could have suggested.
 
 ## Other rules
 - In one turn everybody speaks once: you, then the twin, then the cousin. Round 1 has two turns,
@@ -31,6 +34,14 @@
 - A hint suggests what to do, and replaces your pencil marks with the right ones. In rounds 7 and 8
   it suggests careful play. If a remark is due and none is safe, it says "Nothing is safe now." and
   suggests what it would in round 6. No remark is due once you know the gift.
+- A way to win is any true remarks of yours, or none, after which naming the gift would earn stars,
+  given the replies that the twin and the cousin would really make.
+- A round is plainly lost once your turn comes and there's no way to win for any gift of your color
+  that's left. If one of them has a way, you aren't told, even when the real gift has none, since
+  that would say which gift it isn't (rules 6 and 12).
+- From then on, each turn of yours says "This round can't be won now." where it would ask you to say
+  something. That's only advice, and costs no star. Hints, refusals, questions and the name box take
+  its place, and it isn't shown while anybody is thinking, after the last turn or in the replay.
 - "I knew you didn't know" answers only the line just before it, which has to be "I don't know".
   It's about what the speaker knew before hearing that line.
 - You may reason from what a remark says, but not from why the speaker chose it. The same goes for
