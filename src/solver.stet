@@ -1,4 +1,4 @@
-// Looks ahead through a conversation, to see whether the player is sure to win.
+// Looks ahead through a conversation, to see whether the player is sure to win, or can win at all.
 import ./gifts { Detail, Gift }
 import ./logic { Line, Remark, would_know }
 import ./talk {
@@ -83,6 +83,56 @@ pub fn is_solvable(talk: Talk, gift: Gift, play: Play) -> Bool {
   }
 
   not remarks.is_empty()
+}
+
+// If this is the real gift, some true remarks of the player's, or none, lead to a moment when they
+// know it and, at a surprise, the cousin doesn't.
+pub spec fn can_be_won(talk: Talk, gift: Gift) -> Bool {
+  decreases lines_left(talk)
+
+  if talk.party is :surprise and would_know(talk.clues.possible, gift.detail(:cousin)) {
+    return false
+  }
+
+  if would_know(talk.clues.possible, gift.detail(:player)) { return true }
+  if talk.is_over() { return false }
+  detail = gift.detail(talk.speaker)
+  if talk.speaker is not :player {
+    return can_be_won(talk.after(choose_remark(talk.party, talk.clues, talk.speaker, detail)), gift)
+  }
+
+  any remark in true_remarks(talk.party, talk.clues, :player, detail) {
+    can_be_won(talk.after(remark), gift)
+  }
+}
+
+fn has_way_to_win(talk: Talk, gift: Gift) -> Bool {
+  claim result == can_be_won(talk, gift)
+
+  if talk.party is :surprise and talk.clues.knows(gift.detail(:cousin)) { return false }
+  if talk.clues.knows(gift.detail(:player)) { return true }
+  if talk.is_over() { return false }
+  detail = gift.detail(talk.speaker)
+  if talk.speaker is not :player {
+    reply = choose_remark(talk.party, talk.clues, talk.speaker, detail)
+    return has_way_to_win(talk.after(reply), gift)
+  }
+
+  for remark in true_remarks(talk.party, talk.clues, :player, detail) {
+    if has_way_to_win(talk.after(remark), gift) { return true }
+  }
+
+  false
+}
+
+// This is given the player's detail, and never the gift. To say that just the real gift can't be
+// won would tell the player which one it isn't.
+pub fn is_hopeless(talk: Talk, detail: Detail) -> Bool {
+  claim result == every gift in talk.clues.possible {
+    if gift.has(detail) { not can_be_won(talk, gift) }
+  }
+
+  not talk.clues.possible.any(gift => gift.has(detail) and has_way_to_win(talk, gift))
 }
 
 // No remark makes the player forget the gift. At a surprise, though, more talk may give it away,

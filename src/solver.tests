@@ -47,3 +47,20 @@ test "careful play doesn't win a surprise if it has no safe remark, though luck 
   expect Play.careful.remarks(opening, :color(:red)).is_empty()
   expect is_solvable(opening, kite, :passive) and not is_solvable(opening, kite, :careful)
 }
+
+test "a talk is hopeless only if no gift of your color has a way to win" {
+  // Careful play loses this surprise, and the cousin knows the mug. But the kite can be won.
+  shelf = [kite, mug, hat, Gift { item: :drum, color: :blue, price: :fifteen }]
+  opening = Talk.new(:surprise, shelf, 3)
+  expect has_way_to_win(opening, kite) and not has_way_to_win(opening, mug)
+  expect not is_hopeless(opening, :color(:red))
+  expect is_hopeless(Talk { ..opening, turns_left: 0 }, :color(:red))
+  expect is_hopeless(Talk.new(:twins, [kite, mug, hat, vase], 4), :color(:red))
+}
+
+test "naming the gift straight away is a way to win, unless the surprise is spoiled" {
+  turns = each(0, 2)
+  expect not is_hopeless(Talk.new(:with_cousin, [mug, hat], turns), :color(:red))
+  expect not is_hopeless(Talk.new(:surprise, [kite, hat], turns), :color(:red))
+  expect is_hopeless(Talk.new(:surprise, [mug, hat], turns), :color(:red))
+}
