@@ -154,6 +154,12 @@ pub fn commentary(frame: Frame) -> Text {
   screen.lines()[frame.rows - 3].trim()
 }
 
+// Returns the second row below the panels, which says what to do next.
+pub fn prompt(frame: Frame) -> Text {
+  screen = frame.text()
+  screen.lines()[frame.rows - 2].trim()
+}
+
 // A notice has both of the rows below the panels.
 pub fn notice(frame: Frame) -> Text {
   screen = frame.text()

@@ -2,7 +2,7 @@
 // gift until the player has named one.
 import ./gifts { Detail, Gift, Person }
 import ./logic { Clues, Line, Remark, contradicts, is_safe, is_truthful, would_be_sure, would_know }
-import ./solver { Play, knowledge_lasts, will_be_won }
+import ./solver { Play, is_hopeless, knowledge_lasts, will_be_won }
 import ./talk { Party, Talk, choose_remark, has_safe_remark, is_discreet }
 
 // A line, with what everyone knew when it was spoken.
@@ -13,6 +13,8 @@ pub type Round {
   pub readonly turn_limit: Size,
   pub readonly talk: Talk,
   pub readonly history: List<Spoken>,
+  // On some turn of the player's, no gift of their color had a way to win.
+  pub readonly is_plainly_lost: Bool = false,
   secret: Gift,
 }
   // Each line was judged against the shelf and the lines before it, and the replay shows the same.
@@ -244,6 +246,12 @@ pub fn Round.hear_reply(edit self) {
   }
 
   @record(choose_remark(@talk.party, @talk.clues, @talk.speaker, @secret.detail(@talk.speaker)))
+
+  // A lost round stays lost, though a later search might not say so. A reply that wouldn't have
+  // been chosen for some other gift can still be true of it, and open a way to win with that one.
+  if @is_players_turn() and not @is_plainly_lost {
+    @is_plainly_lost = is_hopeless(@talk, @player_detail())
+  }
 }
 
 spec fn Round.cousin_knows_after(self, count: Int) -> Bool {
@@ -353,6 +361,7 @@ pub spec fn Round.looks_like(self, other: Round) -> Bool {
     and @turn_limit == other.turn_limit
     and @talk == other.talk
     and @history == other.history
+    and @is_plainly_lost == other.is_plainly_lost
     and @secret.color == other.secret.color
 }
 
