@@ -1,0 +1,58 @@
+// A slow model of a round: what can be said, the replies and the verdict. It uses only the slow
+// listener.
+import ./gifts { Gift, Person }
+import ./listener { cousin_known_since, exposed, listen, look_alikes }
+import ./logic { Line, Remark }
+import ./round { Verdict }
+import ./talk { Party }
+
+pub data Model { party: Party, shelf: List<Gift>, real: Gift, lines: List<Line> = [] }
+
+fn Model.people(self) -> List<Person> {
+  if @party is :twins { [:player, :twin] } else { [:player, :twin, :cousin] }
+}
+
+pub fn Model.left(self) -> List<Gift> { listen(@shelf, @lines) }
+
+pub fn Model.player_knows(self) -> Bool { look_alikes(@left(), @real, :player).size == 1 }
+
+// Lists the true remarks, in the computer's order of preference.
+pub fn Model.truths(self, speaker: Person) -> List<Line> {
+  others = @people().filter(other => other != speaker)
+  var remarks: List<Remark> = [:know, :knew_you_didnt, :dont_know]
+  for other in others { remarks.push(:doesnt_know(other)) }
+  remarks.push(:thought_you_might)
+  for other in others { remarks.push(:might_know(other)) }
+  can_answer = @lines.last()?.remark == :dont_know
+  remarks
+    .filter(remark => can_answer or remark is not :knew_you_didnt | :thought_you_might)
+    .map(remark => Line { speaker, remark })
+    .filter(line => listen(@shelf, @lines + [line]).has(@real))
+}
+
+pub fn Model.safe(self, speaker: Person) -> List<Line> {
+  @truths(speaker).filter(line => exposed(@shelf, @lines + [line], @real).is_empty())
+}
+
+pub fn Model.best_of(self, options: [Line]) -> List<Line> {
+  left = @left()
+  informative = options.filter(line => listen(@shelf, @lines + [line]) != left)
+  if informative.is_empty() { copy options } else { informative }
+}
+
+pub fn Model.reply(self, speaker: Person) -> Line {
+  if @party is :surprise and speaker is :twin and @best_of(@safe(:twin)).first() is some(line) {
+    return line
+  }
+
+  @best_of(@truths(speaker))[0]
+}
+
+pub fn Model.verdict(self) -> Verdict {
+  if not @player_knows() { return :lucky }
+  if @party is :surprise and cousin_known_since(@shelf, @lines, @real) is some(number) {
+    :spoiled(Size(number))
+  } else {
+    :deduced
+  }
+}
