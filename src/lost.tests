@@ -139,3 +139,35 @@ test "the line comes back, even if a reply leaves a way to win with a gift that 
   for _ in 0..2 { expect say(edit game, dont_know) == lost }
   expect not solver.is_hopeless(game.app.round.talk, game.app.round.player_detail())
 }
+
+test "the line doesn't tell which gift it is, when only the real one is lost" {
+  (level, seed, key) =
+    each((Level.cousin_visits, 37, dont_know), (Level.the_surprise, 19, cousin_doesnt_know))
+  var game = Game.new(level, seed)
+  expect say(edit game, key) == go_on
+  expect not solver.has_way_to_win(game.app.round.talk, game.real_gift())
+}
+
+test "a player who follows the hints never sees the line" {
+  set_time_limit(120s)
+  var game = Game.new(each(Level.all), each(0..5))
+  loop {
+    expect prompt(edit game) != lost
+    _ = game.press("hh")
+    frame = game.frame()
+    sentence = reader.notice(frame).cut_text("Try saying: ").1 else return
+    offer = reader.menu(frame).first_where(offer => offer.sentence == sentence)
+      else panic("it isn't on the menu")
+    _ = say(edit game, offer.key)
+  }
+}
+
+test "round 1 never has the line, whichever remark you make" {
+  set_time_limit(120s)
+  var game = Game.new(:first_words, each(0..10))
+  _ = game.press("{each(1..=6)}")
+  if game.app.round.is_computers_turn() {
+    game.wait_for_reply()
+    expect prompt(edit game) == go_on
+  }
+}

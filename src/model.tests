@@ -8,7 +8,7 @@ import ./talk { Party }
 
 pub data Model { party: Party, shelf: List<Gift>, real: Gift, lines: List<Line> = [] }
 
-fn Model.people(self) -> List<Person> {
+pub fn Model.people(self) -> List<Person> {
   if @party is :twins { [:player, :twin] } else { [:player, :twin, :cousin] }
 }
 

@@ -106,7 +106,7 @@ pub spec fn can_be_won(talk: Talk, gift: Gift) -> Bool {
   }
 }
 
-fn has_way_to_win(talk: Talk, gift: Gift) -> Bool {
+pub fn has_way_to_win(talk: Talk, gift: Gift) -> Bool {
   claim result == can_be_won(talk, gift)
 
   if talk.party is :surprise and talk.clues.knows(gift.detail(:cousin)) { return false }
