@@ -2,7 +2,7 @@
 // gift until the player has named one.
 import ./gifts { Detail, Gift, Person }
 import ./logic { Clues, Line, Remark, contradicts, is_safe, is_truthful, would_be_sure, would_know }
-import ./solver { Play, is_hopeless, knowledge_lasts, will_be_won }
+import ./solver { Play, can_be_won, is_hopeless, knowledge_lasts, will_be_won }
 import ./talk { Party, Talk, choose_remark, has_safe_remark, is_discreet }
 
 // A line, with what everyone knew when it was spoken.
@@ -49,6 +49,17 @@ pub type Round {
   claim @talk.speaker == speaker_at(@talk.party, @history.size)
   claim @talk.turns_left == @turn_limit - @history.size / lines_per_turn(@talk.party)
   claim if @talk.is_over() { @talk.speaker is :player }
+  // A round that's called lost has no way to win, however the talk has gone on since.
+  claim if @is_plainly_lost and keeps_to_menu(@history, @talk.party) {
+    not can_be_won(@talk, @secret)
+  }
+
+// No key makes any other remark, such as one about a cousin who isn't there.
+spec fn keeps_to_menu(history: [Spoken], party: Party) -> Bool {
+  every spoken in history {
+    if spoken.line.speaker is :player { party.allows(:player, spoken.line.remark) }
+  }
+}
 
 spec fn lines_per_turn(party: Party) -> Int {
   if party is :twins { 2 } else { 3 }
@@ -75,6 +86,7 @@ pub data Reveal { verdict: Verdict, named: Gift, gift: Gift }
 pub fn Round.new(opening: Talk, secret: Gift) -> Round {
   require opening.clues.possible.has(secret)
   require opening.clues.admission is none and opening.speaker is :player
+  claim not result.is_plainly_lost
 
   Round {
     shelf: opening.clues.possible,
@@ -186,8 +198,10 @@ spec fn Round.follows(self, earlier: Round) -> Bool {
 fn Round.record(edit self, remark: Remark) {
   require not @talk.is_over()
   proved require is_truthful(@talk.clues, remark, @secret.detail(@talk.speaker))
+  proved require @talk.speaker is :player or solver.is_playable(@talk, remark, @secret)
 
   proof knowledge_lasts(@talk, remark, @secret)
+  proof solver.loss_lasts(@talk, remark, @secret)
   @history.push(Spoken { before: @talk.clues, line: Line { speaker: @talk.speaker, remark } })
   @talk = @talk.after(remark)
 }
@@ -209,6 +223,7 @@ pub fn Round.say(edit self, remark: Remark) {
     @follows(old self) and @history.last()?.line.remark == remark
   }
 
+  claim @is_plainly_lost == old @is_plainly_lost
   claim if (old self).is_on_track(:careful) and (old self).remarks(:careful).has(remark) {
     @is_on_track(:careful) or (old self).must_be_named()
   }
@@ -244,6 +259,14 @@ pub fn Round.hear_reply(edit self) {
       if (old self).is_on_track(play) { @is_on_track(play) }
     }
   }
+
+  // The round is called lost once a turn of the player's begins with no way to win for any gift of
+  // their color, and that's never taken back.
+  claim @is_plainly_lost
+    == (old @is_plainly_lost
+      or (@is_players_turn() and every gift in @talk.clues.possible {
+        if gift.color == @secret.color { not can_be_won(@talk, gift) }
+      }))
 
   @record(choose_remark(@talk.party, @talk.clues, @talk.speaker, @secret.detail(@talk.speaker)))
 
@@ -401,4 +424,20 @@ pub proof fn on_track_has_safe_remark(round: Round) {
   require round.is_players_turn() and not round.must_be_named()
 
   claim has_safe_remark(:surprise, round.talk.clues, :player, round.player_detail())
+}
+
+// Once a round has been called lost, no name wins it.
+pub proof fn lost_is_never_won(round: Round, named: Gift) {
+  require round.is_plainly_lost and keeps_to_menu(round.history, round.talk.party)
+
+  claim round.name_gift(named).verdict is not :deduced
+}
+
+// Following the hints keeps a round on track, as any remarks do in round 1.
+pub proof fn on_track_is_not_lost(round: Round, play: Play) {
+  require round.is_on_track(play) and keeps_to_menu(round.history, round.talk.party)
+
+  claim not round.is_plainly_lost
+
+  solver.sure_win_is_a_way(round.talk, round.secret, play)
 }

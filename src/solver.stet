@@ -165,3 +165,38 @@ pub proof fn care_does_no_harm(talk: Talk, gift: Gift) {
     }
   }
 }
+
+// Play that's sure to win is a way to win.
+pub proof fn sure_win_is_a_way(talk: Talk, gift: Gift, play: Play) {
+  decreases lines_left(talk)
+  claim if will_be_won(talk, gift, play) { can_be_won(talk, gift) }
+
+  if talk.is_over() or would_know(talk.clues.possible, gift.detail(:player)) { return }
+  detail = gift.detail(talk.speaker)
+  if talk.speaker is not :player {
+    reply = choose_remark(talk.party, talk.clues, talk.speaker, detail)
+    sure_win_is_a_way(talk.after(reply), gift, play)
+  } else if play.remarks(talk, detail).first() is some(remark) {
+    prove true_remarks(talk.party, talk.clues, :player, detail).has(remark)
+    sure_win_is_a_way(talk.after(remark), gift, play)
+  }
+}
+
+// No true remark of the player's, and no reply, brings back a gift that can't be won.
+pub proof fn loss_lasts(talk: Talk, remark: Remark, gift: Gift) {
+  require not talk.is_over()
+  require logic.is_truthful(talk.clues, remark, gift.detail(talk.speaker))
+
+  claim if not can_be_won(talk, gift) and is_playable(talk, remark, gift) {
+    not can_be_won(talk.after(remark), gift)
+  }
+}
+
+// The player keeps to the menu, and the others make the remark that they choose.
+pub spec fn is_playable(talk: Talk, remark: Remark, gift: Gift) -> Bool {
+  if talk.speaker is :player {
+    talk.party.allows(:player, remark)
+  } else {
+    remark == choose_remark(talk.party, talk.clues, talk.speaker, gift.detail(talk.speaker))
+  }
+}
