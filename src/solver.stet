@@ -177,7 +177,6 @@ pub proof fn sure_win_is_a_way(talk: Talk, gift: Gift, play: Play) {
     reply = choose_remark(talk.party, talk.clues, talk.speaker, detail)
     sure_win_is_a_way(talk.after(reply), gift, play)
   } else if play.remarks(talk, detail).first() is some(remark) {
-    prove true_remarks(talk.party, talk.clues, :player, detail).has(remark)
     sure_win_is_a_way(talk.after(remark), gift, play)
   }
 }
