@@ -18,6 +18,11 @@ still shares its wrapping with another that's left. Twin keeps to safe remarks w
 play* is a true, safe remark each turn, which rules out a gift whenever a safe one can, and naming
 the gift once you know it. Round 7 and both replays warn you under each unsafe line of yours.
 
+If your turn comes and no true remarks could win the round, whichever gift of your color it is, the
+game says "This round can't be won now." That's only advice, and you can play on. While another
+gift of your color could still be won, you aren't told that the real one can't, since that would
+give the gift away.
+
 You may reason from what a remark says, but not from why the speaker chose it.
 
 ## Playing
@@ -62,10 +67,14 @@ don't rule out a panic.
 - In rounds 7 and 8, a line has a warning exactly when it's an unsafe one of yours. That lists just
   the gifts of your color that it left alone in their wrapping. A hint suggests a remark of careful
   play if one is due, and says that nothing is safe only when that's so.
+- A round is called lost from the first time that your turn comes back with no way to win for any
+  gift of your color that's left, and that's never taken back. From then on no name wins it,
+  whichever remarks you choose from the menu. Round 1 is never called lost, and nor is a round in
+  which you've only made remarks that a hint could have suggested.
 - Take two games that differ only in which gift of your color is real. They still differ only in
   that after a hint, a remark of yours, a refusal or a name that doesn't end the round, and after a
   reply that's the same line in both. Their warnings are the same too, even if Cousin knows the gift
-  in only one of them.
+  in only one of them, and either both are called lost or neither is.
 
 The compiler also checks that the function which reveals the gift is reached only from the box where
 you type a name, and that every round comes from the dealer.
@@ -92,6 +101,9 @@ lost is only tested.
 - Which remark Twin and Cousin prefer. In rounds 7 and 8 a slow model predicts each reply and
   verdict, in every careful conversation on a dozen shelves of each, and in every conversation on
   one more.
+- That "This round can't be won now." is on the screen on your turns of a round that's called lost,
+  and what takes its place. The slow model also says when a round ought to be called lost, in every
+  conversation on a few shelves of each round.
 - That a window that's too small holds the game, and gives it back as it was.
 - That a name typed outside the name box never quits, takes a hint or starts a new game. Every name
   is tried, straight after every other. If you've just pressed q or h yourself, a name that begins
