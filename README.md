@@ -19,9 +19,9 @@ play* is a true, safe remark each turn, which rules out a gift whenever a safe o
 the gift once you know it. Round 7 and both replays warn you under each unsafe line of yours.
 
 If your turn comes and no true remarks could win the round, whichever gift of your color it is, the
-game says "This round can't be won now." That's only advice, and you can play on. While another
-gift of your color could still be won, you aren't told that the real one can't, since that would
-give the gift away.
+game says "This round can't be won now.", and says it again on each later turn. That's only advice,
+and you can play on. A round can also be lost before you're told. The game waits until no gift of
+your color could be won, since telling you sooner would help to give the gift away.
 
 You may reason from what a remark says, but not from why the speaker chose it.
 
@@ -65,16 +65,18 @@ don't rule out a panic.
   Only a win leads on to the next round. If you deduced it but Cousin knows, the verdict has the
   first line after which Cousin knew.
 - In rounds 7 and 8, a line has a warning exactly when it's an unsafe one of yours. That lists just
-  the gifts of your color that it left alone in their wrapping. A hint suggests a remark of careful
-  play if one is due, and says that nothing is safe only when that's so.
-- A round is called lost from the first time that your turn comes back with no way to win for any
-  gift of your color that's left, and that's never taken back. From then on no name wins it,
-  whichever remarks you choose from the menu. Round 1 is never called lost, and nor is a round in
-  which you've only made remarks that a hint could have suggested.
-- Take two games that differ only in which gift of your color is real. They still differ only in
-  that after a hint, a remark of yours, a refusal or a name that doesn't end the round, and after a
-  reply that's the same line in both. Their warnings are the same too, even if Cousin knows the gift
-  in only one of them, and either both are called lost or neither is.
+  the gifts of your color that it left alone in their wrapping.
+- If it's your turn and you don't know the gift, a hint in those rounds suggests a remark of careful
+  play. It says that nothing is safe only when that's so. Once you've strayed from careful play, a
+  hint's remark may lose where another would win.
+- The game calls a round lost as soon as your turn comes back and no gift of your color that's left
+  could be won, given the replies that Twin and Cousin would really make. It never takes that back,
+  and nothing that you say or name afterward wins the round.
+- Round 1 is never called lost. Nor is a round in which you've only made remarks that a hint could
+  have suggested.
+- Hints, refusals, warnings, a misspelled name and whether the round is called lost don't give the
+  gift away. They'd all be the same for any other gift of your color that drew the same replies,
+  even if Cousin would know one of the two and not the other.
 
 The compiler also checks that the function which reveals the gift is reached only from the box where
 you type a name, and that every round comes from the dealer.
