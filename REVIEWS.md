@@ -34,3 +34,40 @@ Each of these looks deliberate, but could cost a player something.
    don't know." twice. On turn 3 the robot could be won again, yet the line stays, as the ticket
    asks. It's true, since the gift is the quilt, and knowing that earns nothing. But NOTES.md says
    that if one gift of your color has a way, "you aren't told".
+
+## 2027-01-08, a second review, at 87ee91b
+
+**No bug found.** I looked where the review above didn't: at the terminal, the layout, the
+scrolling, the pencil, and the stars when a round is dealt again.
+
+### What I tried
+On the built program, at 80 by 23:
+- Ctrl-Z and `fg` while Twin thinks, and with a half-typed name and a resize in between. SIGTERM,
+  SIGHUP, SIGINT and SIGQUIT each put the terminal back, and closing the terminal ends the game.
+- Piped input and output, the game piped into itself, a terminal that gives no size, NO_COLOR, the C
+  locale and three other values of TERM. An idle game uses no processor time.
+- The keypad's Enter, CR LF after a name, Ctrl-L, and keys repeated all through the replies. "watch"
+  and then "hat" outside the name box, with capitals, a space, a click or a focus event between.
+- A scrolled conversation, through the rules, the name box, and a smaller and a larger window.
+- Rounds 6 to 8, each lost once after a hint and an untrue remark, and then won, for three, two and
+  one stars. The slips didn't carry over, and the final score added up. Three games with no seed
+  began differently. I also worked through the examples on both pages of rules by hand.
+
+In a `Session`, in a test that I didn't commit:
+- 960 rounds, 120 of each, at six sizes from 80 by 23 to 132 by 43, with random remarks, hints and
+  every step of the replay. None of some 36,000 screens panicked or had text cut short by an
+  ellipsis. Each replay step showed its line and its numbered crosses, and Up and Down reached the
+  first and last person's deductions. The pencil could reach every gift on every shelf.
+
+### For the owner to decide
+The four questions above are still open. These break no rule either, but could cost a player
+something.
+
+5. **Should a hint cost a star while Twin or Cousin is thinking?** In `--round 4 --seed 3`, press 1,
+   and then h twice before Twin replies. You pay a star for "Wait for the answer.", and the reply
+   wipes even that away, in one try after a quarter of a second. Later hints on that shelf are
+   free, and in a pencil round it does correct your marks.
+6. **Should a doubled Enter skip the verdict and the replay?** In `--round 4 --seed 3`, press Enter,
+   type "vase", and press Enter twice, as a held key would. You're on a new shelf at once, with no
+   way back to "No, it isn't the vase. It's the kite." or to the replay. A win is skipped in the same
+   way.
