@@ -1,19 +1,8 @@
 // Plays out every conversation on a shelf, and has the slow model say when the round is lost.
 import random
 import ./dealer { Level, deal }
-import ./listener { look_alikes }
 import ./model { Model }
 import ./round { Round }
-
-// Tries naming the gift after every line of every way to go on.
-fn can_win(model: Model, turn_limit: Size) -> Bool {
-  if model.verdict() is :deduced { return true }
-  people = model.people()
-  if model.lines.size == turn_limit * people.size { return false }
-  speaker = people[model.lines.size % people.size]
-  options = if speaker is :player { model.truths(:player) } else { [model.reply(speaker)] }
-  options.any(line => can_win(Model { ..model, lines: model.lines + [line] }, turn_limit))
-}
 
 fn check_every_talk(take round: Round, take model: Model, was_told: Bool) {
   while round.is_computers_turn() {
@@ -24,13 +13,12 @@ fn check_every_talk(take round: Round, take model: Model, was_told: Bool) {
 
   if was_told { expect round.name_gift(model.real).verdict is not :deduced }
   if round.talk.is_over() { return }
-  has_hope = look_alikes(model.left(), model.real, :player)
-    .any(real => can_win(Model { ..model, real }, round.turn_limit))
+  has_hope = model.winnable(round.turn_limit) > 0
   expect round.is_plainly_lost == (was_told or not has_hope)
   for line in model.truths(:player) {
     var next = copy round
     next.say(line.remark)
-    check_every_talk(next, Model { ..model, lines: model.lines + [line] }, round.is_plainly_lost)
+    check_every_talk(next, model.after(line), round.is_plainly_lost)
   }
 }
 

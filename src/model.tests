@@ -1,5 +1,5 @@
-// A slow model of a round: what can be said, the replies and the verdict. It uses only the slow
-// listener.
+// A slow model of a round: what can be said, the replies, the verdict and the ways to win. It uses
+// only the slow listener.
 import ./gifts { Gift, Person }
 import ./listener { cousin_known_since, exposed, listen, look_alikes }
 import ./logic { Line, Remark }
@@ -11,6 +11,8 @@ pub data Model { party: Party, shelf: List<Gift>, real: Gift, lines: List<Line> 
 pub fn Model.people(self) -> List<Person> {
   if @party is :twins { [:player, :twin] } else { [:player, :twin, :cousin] }
 }
+
+pub fn Model.after(self, line: Line) -> Model { Model { ..self, lines: @lines + [line] } }
 
 pub fn Model.left(self) -> List<Gift> { listen(@shelf, @lines) }
 
@@ -41,7 +43,9 @@ pub fn Model.best_of(self, options: [Line]) -> List<Line> {
 }
 
 pub fn Model.reply(self, speaker: Person) -> Line {
-  if @party is :surprise and speaker is :twin and @best_of(@safe(:twin)).first() is some(line) {
+  if @party is :surprise
+      and speaker is not :cousin
+      and @best_of(@safe(speaker)).first() is some(line) {
     return line
   }
 
@@ -55,4 +59,19 @@ pub fn Model.verdict(self) -> Verdict {
   } else {
     :deduced
   }
+}
+
+// Tries naming the gift after every line of every way to go on.
+fn Model.can_win(self, turn_limit: Size) -> Bool {
+  if @verdict() is :deduced { return true }
+  people = @people()
+  if @lines.size == turn_limit * people.size { return false }
+  speaker = people[@lines.size % people.size]
+  options = if speaker is :player { @truths(:player) } else { [@reply(speaker)] }
+  options.any(line => @after(line).can_win(turn_limit))
+}
+
+// Counts the gifts of the player's color that are left, and that have a way to win.
+pub fn Model.winnable(self, turn_limit: Size) -> Int {
+  look_alikes(@left(), @real, :player).count(real => Model { ..self, real }.can_win(turn_limit))
 }
