@@ -18,6 +18,9 @@
 12. Until I name the gift, nothing tells me whether Cousin knows, beyond what I could deduce.
 13. I'm never told that a round can't be won while I could still win it.
 14. I'm never told so in round 1, or while I've only made remarks that a hint could have suggested.
+15. Careful play is never called lost.
+16. No true remark leaves more gifts of my color winnable than the one that a hint suggests.
+17. A hint is the same for any gift of my color that drew the same replies.
 
 ## Other rules
 - In one turn everybody speaks once: you, then the twin, then the cousin. Round 1 has two turns,
@@ -31,9 +34,13 @@
 - An untrue remark is refused, and doesn't use up the turn.
 - A round is worth three stars. Any number of hints costs one, and any number of untrue remarks
   another. Nothing is saved between runs.
-- A hint suggests what to do, and replaces your pencil marks with the right ones. In rounds 7 and 8
-  it suggests careful play. If a remark is due and none is safe, it says "Nothing is safe now." and
-  suggests what it would in round 6. No remark is due once you know the gift.
+- A hint suggests what to do, and replaces your pencil marks with the right ones. Its remark is a
+  true one that leaves a way to win for the most gifts of your color. Among those it prefers the
+  usual remark, then a safe one (in rounds 7 and 8), then one that rules a gift out, and then the
+  lowest number in the menu. The usual remark is the one that you'd make by choosing as the twin
+  does.
+- In rounds 7 and 8, if a remark is due and none is safe, a hint first says "Nothing is safe now."
+  No remark is due once you know the gift.
 - A way to win is any true remarks of yours, or none, after which naming the gift would earn stars,
   given the replies that the twin and the cousin would really make.
 - A round is plainly lost once your turn comes and there's no way to win for any gift of your color

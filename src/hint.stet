@@ -1,17 +1,20 @@
 // Advice for a player who is stuck. It's given the player's detail, and never the gift.
 import ./gifts { Detail }
-import ./logic { Remark, would_know }
-import ./solver { Play, can_be_won }
-import ./talk { Talk, choose_remark, has_safe_remark, true_remarks, useful_remarks }
+import ./logic { Line, Remark, is_truthful, would_know }
+import ./solver { Play, can_be_won, has_way_to_win }
+import ./talk { Talk, choose_remark, has_safe_remark, rules_something_out, true_remarks }
 
 // A remark is a risk if it's made at a surprise, and nothing is safe.
 pub type Hint = name_it | guess | listen | say(Remark) | risk(Remark)
 
 // Counts the gifts of the player's color that have a way to win after this remark of theirs.
-spec fn winnable_after(talk: Talk, detail: Detail, remark: Remark) -> Int {
+fn winnable_after(talk: Talk, detail: Detail, remark: Remark) -> Int {
   require not talk.is_over()
+  claim result
+    == talk.clues.possible.count(gift => gift.has(detail) and can_be_won(talk.after(remark), gift))
 
-  talk.clues.possible.count(gift => gift.has(detail) and can_be_won(talk.after(remark), gift))
+  heard = talk.after(remark)
+  talk.clues.possible.count(gift => gift.has(detail) and has_way_to_win(heard, gift))
 }
 
 // No true remark leaves more gifts of the player's color winnable than this one does.
@@ -21,6 +24,32 @@ spec fn wins_most(talk: Talk, detail: Detail, remark: Remark) -> Bool {
   }
 }
 
+// This is the speaker's remark if they choose as the twin does, without looking ahead.
+fn usual_remark(talk: Talk, detail: Detail) -> Remark {
+  claim if talk.speaker is :player and not Play.careful.remarks(talk, detail).is_empty() {
+    Play.careful.remarks(talk, detail).has(result)
+  }
+
+  choose_remark(talk.party, talk.clues, talk.speaker, detail)
+}
+
+// Of remarks that are equally good, this takes the first in the menu.
+fn best_remark(talk: Talk, detail: Detail) -> Remark {
+  require not talk.is_over() and talk.speaker is :player
+  claim talk.party.allows(:player, result) and is_truthful(talk.clues, result, detail)
+  claim wins_most(talk, detail, result)
+  claim result == usual_remark(talk, detail)
+    or not wins_most(talk, detail, usual_remark(talk, detail))
+
+  usual = usual_remark(talk, detail)
+  true_remarks(talk.party, talk.clues, :player, detail).max_by(remark => {
+    line = Line { speaker: :player, remark }
+    is_safe = talk.party is :surprise and talk.clues.exposed_by(line, detail).is_empty()
+    is_informative = rules_something_out(talk.clues, line)
+    (winnable_after(talk, detail, remark), remark == usual, is_safe, is_informative)
+  }) else panic("something is always true")
+}
+
 pub fn suggest(talk: Talk, detail: Detail) -> Hint {
   claim (result is :name_it) == would_know(talk.clues.possible, detail)
   claim if result is not :name_it {
@@ -28,17 +57,21 @@ pub fn suggest(talk: Talk, detail: Detail) -> Hint {
       and (result is :say(_) | :risk(_)) == (talk.turns_left > 0 and talk.speaker is :player)
   }
 
-  claim if result is :say(remark) | :risk(remark) { wins_most(talk, detail, remark) }
-  claim if result is :say(remark) { Play.careful.remarks(talk, detail).has(remark) }
-  claim if result is :risk(remark) {
-    talk.party is :surprise
-      and not has_safe_remark(talk.party, talk.clues, :player, detail)
-      and useful_remarks(talk.party, talk.clues, :player, detail).has(remark)
+  claim if result is :say(remark) | :risk(remark) {
+    usual = usual_remark(talk, detail)
+    true_remarks(talk.party, talk.clues, :player, detail).has(remark)
+      and wins_most(talk, detail, remark)
+      and (remark == usual or not wins_most(talk, detail, usual))
+  }
+
+  claim if result is :say(_) | :risk(_) {
+    (result is :risk(_))
+      == (talk.party is :surprise and not has_safe_remark(talk.party, talk.clues, :player, detail))
   }
 
   if talk.clues.knows(detail) { return :name_it }
   if talk.is_over() { return :guess }
   if talk.speaker is not :player { return :listen }
-  remark = choose_remark(talk.party, talk.clues, :player, detail)
+  remark = best_remark(talk, detail)
   if Play.careful.remarks(talk, detail).is_empty() { :risk(remark) } else { :say(remark) }
 }

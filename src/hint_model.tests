@@ -2,37 +2,13 @@
 import random
 import ./dealer { Level, deal }
 import ./hint { Hint }
-import ./logic { Line, Remark }
 import ./model { Model }
 import ./round { Round }
-
-const menu: [Remark; 8] = [
-  :dont_know,
-  :know,
-  :knew_you_didnt,
-  :thought_you_might,
-  :doesnt_know(:twin),
-  :might_know(:twin),
-  :doesnt_know(:cousin),
-  :might_know(:cousin),
-]
-
-fn best_line(model: Model, turn_limit: Size) -> Line {
-  counted = model.truths(:player).map(line => (line, model.after(line).winnable(turn_limit)))
-  most = counted.map(((_, count)) => count).max()
-  best = counted.filter(((_, count)) => count == most).map(((line, _)) => line)
-  usual = model.reply(:player)
-  if best.has(usual) { return usual }
-  safe = best.filter(line => model.party is :surprise and model.safe(:player).has(line))
-  model.best_of(if safe.is_empty() { best } else { safe })
-      .min_by(line => menu.find(line.remark) else panic("it isn't on the menu"))
-    else panic("nothing is true")
-}
 
 fn expected_hint(model: Model, turn_limit: Size) -> Hint {
   if model.player_knows() { return :name_it }
   if model.lines.size == turn_limit * model.people().size { return :guess }
-  remark = best_line(model, turn_limit).remark
+  remark = model.best_line(turn_limit).remark
   is_risk = model.party is :surprise and model.safe(:player).is_empty()
   if is_risk { :risk(remark) } else { :say(remark) }
 }

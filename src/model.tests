@@ -75,3 +75,27 @@ fn Model.can_win(self, turn_limit: Size) -> Bool {
 pub fn Model.winnable(self, turn_limit: Size) -> Int {
   look_alikes(@left(), @real, :player).count(real => Model { ..self, real }.can_win(turn_limit))
 }
+
+const menu: [Remark; 8] = [
+  :dont_know,
+  :know,
+  :knew_you_didnt,
+  :thought_you_might,
+  :doesnt_know(:twin),
+  :might_know(:twin),
+  :doesnt_know(:cousin),
+  :might_know(:cousin),
+]
+
+// Returns the remark that keeps the most gifts winnable, with ties broken as a hint breaks them.
+pub fn Model.best_line(self, turn_limit: Size) -> Line {
+  counted = @truths(:player).map(line => (line, @after(line).winnable(turn_limit)))
+  most = counted.map(((_, count)) => count).max()
+  best = counted.filter(((_, count)) => count == most).map(((line, _)) => line)
+  usual = @reply(:player)
+  if best.has(usual) { return usual }
+  safe = best.filter(line => @party is :surprise and @safe(:player).has(line))
+  @best_of(if safe.is_empty() { best } else { safe })
+      .min_by(line => menu.find(line.remark) else panic("it isn't on the menu"))
+    else panic("nothing is true")
+}

@@ -8,6 +8,7 @@ import ./english
 import ./gifts { Color, Gift, Person }
 import ./listener { cousin_known_since, exposed, listen, look_alikes }
 import ./logic { Line }
+import ./model { Model }
 import ./reader
 
 type Visitor {
@@ -248,10 +249,12 @@ test "a hint's marks and advice are what the visitor could have worked out" {
     } else if visitor.heard.size % visitor.people.size != 0 {
       expect advice == "Wait for the answer."
     } else {
-      expect visitor.options(frame, :careful).any(offer => {
-        is_risk = visitor.is_surprise and not visitor.is_safe(offer.sentence)
-        advice == "{if is_risk { "Nothing is safe now. " } else { "" }}Try saying: {offer.sentence}"
-      })
+      (party, real) = (game.app.level.party, visitor.candidates()[0])
+      model = Model { party, shelf: visitor.shelf, real, lines: visitor.heard }
+      is_risk = visitor.is_surprise and model.safe(:player).is_empty()
+      (preface, some(sentence)) = advice.cut_text("Try saying: ") else panic("it has no remark")
+      expect preface == if is_risk { "Nothing is safe now. " } else { "" }
+      expect visitor.understand(:player, sentence) == model.best_line(game.app.level.turns)
     }
   })
 }
