@@ -148,9 +148,7 @@ test "the line doesn't tell which gift it is, when only the real one is lost" {
   expect not solver.has_way_to_win(game.app.round.talk, game.real_gift())
 }
 
-test "a player who follows the hints never sees the line" {
-  set_time_limit(120s)
-  var game = Game.new(each(Level.all), each(0..5))
+fn follow_hints(edit game: Game) {
   loop {
     expect prompt(edit game) != lost
     _ = game.press("hh")
@@ -160,6 +158,19 @@ test "a player who follows the hints never sees the line" {
       else panic("it isn't on the menu")
     _ = say(edit game, offer.key)
   }
+}
+
+test "a player who follows the hints never sees the line" {
+  set_time_limit(120s)
+  var game = Game.new(each(Level.all), each(0..5))
+  follow_hints(edit game)
+}
+
+test "nor on a rare shelf, where the remark that keeps the most gifts winnable loses the real one" {
+  (seed, name) = each((10659, "hat"), (23078, "teapot"))
+  var game = Game.new(:not_a_word, seed)
+  follow_hints(edit game)
+  expect game.press("\r{name}\r").contains("Yes, it's the {name}!")
 }
 
 test "round 1 never has the line, whichever remark you make" {
