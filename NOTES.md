@@ -1,5 +1,13 @@
 # Notes
 
+## Open questions
+- **When rules 14 and 16 clash, is it right that 14 wins?** In `--round 8 --seed 10659`, follow the
+  hint on turn 1. On turn 2, "I'm sure Twin doesn't know." keeps two gifts winnable and "I don't
+  know." only one. But those two would have drawn other replies, and the one is the real gift, so the
+  first remark gets the round called lost. The hint suggests the second. This takes about one shelf
+  in 7,000 of round 8, and I found it in no other round. Counting only the gifts that would have drawn
+  the same replies should end the clash, but would change other hints too.
+
 ## Rules that must always hold
 1. Nobody lies: not my twin, not my cousin, and not I.
 2. My twin and my cousin don't peek. What each says depends only on their own detail, the shelf and
@@ -19,7 +27,8 @@
 13. I'm never told that a round can't be won while I could still win it.
 14. I'm never told so in round 1, or while I've only made remarks that a hint could have suggested.
 15. Careful play is never called lost.
-16. No true remark leaves more gifts of my color winnable than the one that a hint suggests.
+16. No true remark leaves more gifts of my color winnable than the one that a hint suggests,
+    unless that would break rule 14.
 17. A hint is the same for any gift of my color that drew the same replies.
 
 ## Other rules
@@ -39,6 +48,8 @@
   usual remark, then a safe one (in rounds 7 and 8), then one that rules a gift out, and then the
   lowest number in the menu. The usual remark is the one that you'd make by choosing as the twin
   does.
+- If you've made only the usual remarks, and hints chosen in that way would get the round called lost
+  for some gift that draws the same replies, a hint keeps to the usual remark (rule 14).
 - In rounds 7 and 8, if a remark is due and none is safe, a hint first says "Nothing is safe now."
   No remark is due once you know the gift.
 - A way to win is any true remarks of yours, or none, after which naming the gift would earn stars,

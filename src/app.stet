@@ -93,7 +93,7 @@ pub fn App.take_hint(edit self) {
 
   @took_hint = true
   @pencil.crossed = @round.shelf.filter(gift => not @round.talk.clues.possible.has(gift))
-  advice = wording.advice(@level.party, hint.suggest(@round.talk, @round.player_detail()))
+  advice = wording.advice(@level.party, hint.suggest(@round))
   @notice = if @level.is_guided { advice } else { "Your marks are now up to date. {advice}" }
 }
 

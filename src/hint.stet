@@ -1,8 +1,10 @@
-// Advice for a player who is stuck. It's given the player's detail, and never the gift.
+// Advice for a player who is stuck. It goes by their detail and the talk, and can't see the gift.
 import ./gifts { Detail }
 import ./logic { Line, Remark, is_truthful, would_know }
+import ./round { Round }
 import ./solver { Play, can_be_won, has_way_to_win }
 import ./talk { Talk, choose_remark, has_safe_remark, rules_something_out, true_remarks }
+import ./trap { is_trap }
 
 // A remark is a risk if it's made at a surprise, and nothing is safe.
 pub type Hint = name_it | guess | listen | say(Remark) | risk(Remark)
@@ -25,7 +27,7 @@ spec fn wins_most(talk: Talk, detail: Detail, remark: Remark) -> Bool {
 }
 
 // This is the speaker's remark if they choose as the twin does, without looking ahead.
-fn usual_remark(talk: Talk, detail: Detail) -> Remark {
+pub fn usual_remark(talk: Talk, detail: Detail) -> Remark {
   claim if talk.speaker is :player and not Play.careful.remarks(talk, detail).is_empty() {
     Play.careful.remarks(talk, detail).has(result)
   }
@@ -34,7 +36,7 @@ fn usual_remark(talk: Talk, detail: Detail) -> Remark {
 }
 
 // Of remarks that are equally good, this takes the first in the menu.
-fn best_remark(talk: Talk, detail: Detail) -> Remark {
+pub fn best_remark(talk: Talk, detail: Detail) -> Remark {
   require not talk.is_over() and talk.speaker is :player
   claim talk.party.allows(:player, result) and is_truthful(talk.clues, result, detail)
   claim wins_most(talk, detail, result)
@@ -50,28 +52,34 @@ fn best_remark(talk: Talk, detail: Detail) -> Remark {
   }) else panic("something is always true")
 }
 
-pub fn suggest(talk: Talk, detail: Detail) -> Hint {
-  claim (result is :name_it) == would_know(talk.clues.possible, detail)
+pub fn suggest(round: Round) -> Hint {
+  claim (result is :name_it) == would_know(round.talk.clues.possible, round.player_detail())
   claim if result is not :name_it {
-    (result is :guess) == (talk.turns_left == 0)
-      and (result is :say(_) | :risk(_)) == (talk.turns_left > 0 and talk.speaker is :player)
+    (result is :guess) == (round.talk.turns_left == 0)
+      and (result is :say(_) | :risk(_)) == round.is_players_turn()
   }
 
   claim if result is :say(remark) | :risk(remark) {
+    (talk, detail) = (round.talk, round.player_detail())
     usual = usual_remark(talk, detail)
     true_remarks(talk.party, talk.clues, :player, detail).has(remark)
-      and wins_most(talk, detail, remark)
-      and (remark == usual or not wins_most(talk, detail, usual))
+      and if is_trap(round) or wins_most(talk, detail, usual) {
+        remark == usual
+      } else {
+        wins_most(talk, detail, remark)
+      }
   }
 
   claim if result is :say(_) | :risk(_) {
     (result is :risk(_))
-      == (talk.party is :surprise and not has_safe_remark(talk.party, talk.clues, :player, detail))
+      == (round.talk.party is :surprise
+        and not has_safe_remark(:surprise, round.talk.clues, :player, round.player_detail()))
   }
 
+  (talk, detail) = (round.talk, round.player_detail())
   if talk.clues.knows(detail) { return :name_it }
   if talk.is_over() { return :guess }
   if talk.speaker is not :player { return :listen }
-  remark = best_remark(talk, detail)
+  remark = if is_trap(round) { usual_remark(talk, detail) } else { best_remark(talk, detail) }
   if Play.careful.remarks(talk, detail).is_empty() { :risk(remark) } else { :say(remark) }
 }

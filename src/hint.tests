@@ -1,13 +1,22 @@
-import ./samples { for_cousin }
+import ./gifts { Item }
+import ./samples { find, for_cousin }
+import ./talk { Party }
+
+fn start(party: Party, item: Item) -> Round {
+  Round.new(Talk.new(party, for_cousin(), 3), find(for_cousin(), item))
+}
 
 test "at a surprise, a hint suggests a safe remark" {
-  expect suggest(Talk.new(:with_cousin, for_cousin(), 3), :color(:red)) == :say(:dont_know)
-  expect suggest(Talk.new(:surprise, for_cousin(), 3), :color(:red)) == :say(:doesnt_know(:twin))
+  expect suggest(start(:with_cousin, :apron)) == :say(:dont_know)
+  expect suggest(start(:surprise, :apron)) == :say(:doesnt_know(:twin))
 }
 
 test "a hint says that nothing is safe, but only if a remark is due" {
-  talk = Talk.new(:surprise, for_cousin(), 3).after(:dont_know).after(:dont_know)
-  expect suggest(talk, :color(:red)) == :listen
-  expect suggest(talk.after(:knew_you_didnt), :color(:red)) == :risk(:dont_know)
-  expect suggest(talk.after(:know), :color(:red)) == :name_it
+  (item, expected) = each((Item.banjo, Hint.risk(:dont_know)), (Item.apron, Hint.name_it))
+  var round = start(:surprise, item)
+  round.say(:dont_know)
+  round.hear_reply()
+  expect suggest(round) == :listen
+  round.hear_reply()
+  expect suggest(round) == expected
 }

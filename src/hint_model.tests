@@ -1,46 +1,80 @@
 // Plays out every conversation on a shelf, and has the slow model say what each hint ought to be.
 import random
 import ./dealer { Level, deal }
-import ./hint { Hint }
+import ./hint
+import ./listener { look_alikes }
 import ./model { Model }
 import ./round { Round }
 
-fn expected_hint(model: Model, turn_limit: Size) -> Hint {
-  if model.player_knows() { return :name_it }
-  if model.lines.size == turn_limit * model.people().size { return :guess }
-  remark = model.best_line(turn_limit).remark
-  is_risk = model.party is :surprise and model.safe(:player).is_empty()
-  if is_risk { :risk(remark) } else { :say(remark) }
+fn is_over(model: Model, turn_limit: Size) -> Bool {
+  model.lines.size == turn_limit * model.people().size
 }
 
-fn check_every_talk(take round: Round, take model: Model) {
-  while round.is_computers_turn() {
-    model.lines.push(model.reply(round.talk.speaker))
-    round.hear_reply()
+fn after_replies(take model: Model) -> Model {
+  for speaker in model.people()[1..] { model.lines.push(model.reply(speaker)) }
+  model
+}
+
+fn will_be_called_lost(model: Model, turn_limit: Size) -> Bool {
+  if is_over(model, turn_limit) { return false }
+  if model.winnable(turn_limit) == 0 { return true }
+  not model.player_knows()
+    and will_be_called_lost(after_replies(model.after(model.best_line(turn_limit))), turn_limit)
+}
+
+// For some gift that draws these replies, the ticket's hints would break rule 14.
+fn breaks_rule_14(model: Model, turn_limit: Size) -> Bool {
+  look_alikes(model.left(), model.real, :player).any(real => {
+    var replayed = Model { ..model, real, lines: [] }
+    while replayed.lines.size < model.lines.size {
+      replayed = after_replies(replayed.after(replayed.best_line(turn_limit)))
+    }
+
+    replayed.lines == model.lines and will_be_called_lost(replayed, turn_limit)
+  })
+}
+
+// Returns how many hints passed over the best remark.
+fn check_every_talk(take round: Round, model: Model) -> Int {
+  while round.is_computers_turn() { round.hear_reply() }
+  (given, limit) = (hint.suggest(round), round.turn_limit)
+  if model.player_knows() or is_over(model, limit) {
+    expect given == if model.player_knows() { :name_it } else { :guess }
+    return 0
   }
 
-  expect hint.suggest(round.talk, round.player_detail()) == expected_hint(model, round.turn_limit)
-  if round.talk.is_over() or model.player_knows() { return }
+  (best, usual) = (model.best_line(limit), model.reply(:player))
+  expected = if best != usual and breaks_rule_14(model, limit) { usual } else { best }
+  is_risk = model.party is :surprise and model.safe(:player).is_empty()
+  expect given == if is_risk { :risk(expected.remark) } else { :say(expected.remark) }
+  var passed_over = if expected == best { 0 } else { 1 }
   for line in model.truths(:player) {
     var next = copy round
     next.say(line.remark)
-    check_every_talk(next, model.after(line))
+    passed_over += check_every_talk(next, after_replies(model.after(line)))
   }
+
+  passed_over
 }
 
-fn check_shelf(level: Level, seed: Int) {
+fn check_shelf(level: Level, seed: Int) -> Int {
   var rng = random.new(seed)
   dealt = deal(level, edit rng)
-  for real in dealt.talk.clues.candidates(dealt.player_detail()) {
+  dealt.talk.clues.candidates(dealt.player_detail()).sum(real => {
     check_every_talk(Round.new(dealt.talk, real), Model {
       party: level.party,
       shelf: dealt.shelf,
       real,
     })
-  }
+  })
 }
 
 test "whatever you've said, a hint keeps the most gifts winnable, and breaks ties in order" {
   set_time_limit(120s)
-  check_shelf(each(Level.all), each(0..8))
+  expect check_shelf(each(Level.all), each(0..8)) == 0
+}
+
+test "on a shelf with a trap, that's so at all but the one point where it would break rule 14" {
+  set_time_limit(120s)
+  expect check_shelf(:not_a_word, each(1973, 10659, 23078, 26399, 28260)) == 1
 }

@@ -97,6 +97,9 @@ pub fn Round.new(opening: Talk, secret: Gift) -> Round {
   }
 }
 
+// Only claims can call this, since a spec function is never built.
+pub spec fn Round.real_gift(self) -> Gift { @secret }
+
 // This kind of play from here on will win the round.
 pub spec fn Round.is_on_track(self, play: Play) -> Bool { will_be_won(@talk, @secret, play) }
 
@@ -433,7 +436,7 @@ pub proof fn lost_is_never_won(round: Round, named: Gift) {
   claim round.name_gift(named).verdict is not :deduced
 }
 
-// Following the hints keeps a round on track, as any remarks do in round 1.
+// Careful play keeps a round on track, as any remarks do in round 1.
 pub proof fn on_track_is_not_lost(round: Round, play: Play) {
   require round.is_on_track(play) and keeps_to_menu(round.history, round.talk.party)
 
