@@ -44,6 +44,12 @@ pub fn Game.resize(edit self, columns: Int, rows: Int) -> Text {
   @frame().text()
 }
 
+// Returns the text on the screen after this long with no key.
+pub fn Game.wait(edit self, time: Duration) -> Text {
+  @session.advance(time)
+  @frame().text()
+}
+
 pub fn Game.wait_for_reply(edit self) {
   @session.advance(@session.next_timeout() else panic("nobody is thinking"))
   _ = @frame()
