@@ -1,4 +1,5 @@
 // An Enter that's doubled or held doesn't skip the verdict and the replay.
+import random { Rng }
 import ./driver { Game, right }
 
 const wrong = "No, it isn't the vase. It's the kite."
@@ -43,4 +44,48 @@ test "a doubled Enter that closes the rules doesn't leave the replay behind them
   var game = start()
   _ = game.press("\rvase\r?")
   expect game.wait(2s).contains("How to play") and game.press("\r\r").contains(wrong)
+}
+
+type Action = enter | step | rules | resize
+
+// These add up to each limit, and to either side of it.
+const pauses: [Duration; 6] = [0ms, 1ms, 249ms, 250ms, 500ms, 999ms]
+
+// Does things at random until an Enter ought to leave the replay.
+fn fidget(take game: Game, edit rng: Rng) {
+  // The first two are what's left of each wait.
+  var first_second = 1s, quarter = 250ms, fits = true
+  loop {
+    pause = pauses[rng.below(pauses.size)]
+    _ = game.wait(pause)
+    if fits {
+      (first_second, quarter) = (first_second - pause, quarter - pause)
+    }
+
+    match Action.all[rng.below(Action.all.size)] {
+      :enter => {
+        leaves = fits and not game.app.is_reading_rules() and first_second <= 0s and quarter <= 0s
+        expect game.press("\r").contains(new_shelf) == leaves
+        if leaves { return }
+        quarter = 250ms
+      }
+      :step => _ = game.press(right)
+      :rules => _ = game.press("?")
+      :resize => {
+        fits = not fits
+        _ = game.resize(80, if fits { 23 } else { 22 })
+        if first_second > 0s { first_second = 1s }
+        if quarter > 0s { quarter = 250ms }
+      }
+    }
+
+    expect game.app.phase is :replay(_, _)
+  }
+}
+
+test "Enter leaves the replay exactly when both waits are over" {
+  set_time_limit(120s)
+  var game = start(), rng = random.new(0)
+  _ = game.press("\rvase\r")
+  for _ in 0..150 { fidget(game, edit rng) }
 }
