@@ -83,7 +83,12 @@
 - Every round starts unsolved. In rounds 2 to 6 it's enough that each of your remarks rules out a
   gift whenever one can, but a wasted turn can lose.
 - While the window is under 80 by 23, only Ctrl-C works. Marks, a half-typed name, a question and
-  the scrolling are kept, and whoever was thinking starts their pause again afterward.
+  the scrolling are kept. Whoever was thinking starts their pause again afterward, and so does any
+  other wait that hadn't ended.
+- Enter doesn't leave the replay in its first second, or within a quarter of a second of another
+  Enter. That may be one that was itself ignored, that closed the rules, or that came while the
+  window was too small. An ignored Enter isn't kept for later, but like any key it withdraws a
+  question.
 - q, h and the final score's n ask first, and act only if the very next key is the same one. Any
   other key, or a paste, withdraws the question and then does what it always does. A reply leaves it
   standing.

@@ -34,7 +34,7 @@ You may reason from what a remark says, but not from why the speaker chose it.
 | Key | What it does |
 |-|-|
 | 1 to 8 | Make a remark |
-| Enter | Name the gift. You get one try |
+| Enter | Name the gift. You get one try. In the replay, go on |
 | Arrows, Space | Move the pencil, and cross a gift out or bring it back |
 | ← → | Step through the replay |
 | ↑ ↓ | In the replay, scroll what everyone could deduce, if it doesn't fit |
@@ -43,6 +43,10 @@ You may reason from what a remark says, but not from why the speaker chose it.
 | n twice | On the final score, start a new game. It asks first too |
 | ? | Read the rules |
 | Ctrl-C | Quit at once |
+
+So that a doubled or held Enter doesn't skip the verdict, Enter can't leave the replay in its first
+second, or within a quarter of a second of another Enter. A stray Enter that's slower than that does
+leave it.
 
 ## What's proved
 

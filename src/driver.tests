@@ -51,8 +51,10 @@ pub fn Game.wait(edit self, time: Duration) -> Text {
 }
 
 pub fn Game.wait_for_reply(edit self) {
-  @session.advance(@session.next_timeout() else panic("nobody is thinking"))
-  _ = @frame()
+  lines = @app.round.history.size
+  while @app.round.history.size == lines {
+    _ = @wait(@session.next_timeout() else panic("nobody is thinking"))
+  }
 }
 
 // Says something careful if it can, and waits for the replies.
@@ -69,7 +71,13 @@ pub fn Game.candidates(self) -> List<Gift> {
   @app.round.talk.clues.candidates(@app.round.player_detail())
 }
 
+// Names a gift, and looks at the verdict until Enter would go on.
+pub fn Game.name(edit self, name: Str) -> Text {
+  _ = @press("\r{name}\r")
+  @wait(1s)
+}
+
 pub fn Game.win(edit self) -> Text {
   while @candidates().size > 1 { @take_turn() }
-  @press("\r{@candidates()[0].item.name}\r")
+  @name(@candidates()[0].item.name)
 }

@@ -84,6 +84,7 @@ test "neither the replay nor the next shelf has the line" {
     expect prompt(edit game) == "Step through the replay with ← and →."
   }
 
+  _ = game.wait(1s)
   _ = game.press("\r")
   expect prompt(edit game) == go_on
 }

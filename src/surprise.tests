@@ -74,7 +74,7 @@ test "an unsafe line gets a warning, and a spoiled surprise is dealt again" {
   expect hear(edit game).starts_with("3 Cousin I know.")
   expect game.app.round.talk.clues.possible == [find(for_cousin(), :apron)]
   expect game.press("").contains("★★★")
-  var screen = game.press("\rapron\r")
+  var screen = game.name("apron")
   expect screen.contains("It's the apron, but Cousin has known since line 1.")
   expect screen.contains("☆☆☆") and screen.contains("enter try a new shelf")
   screen = game.press("\r")

@@ -13,6 +13,11 @@ import ./wording
 
 // This pause lets the player see what each line does to the shelf.
 const thinking_time = 1500ms
+
+// Enter can't leave the replay this soon after the verdict, or this soon after another Enter.
+const verdict_time = 1s
+const enter_pause = 250ms
+
 const side_width = 35
 
 // The smallest window that shows round 6's whole shelf and every remark.
@@ -35,6 +40,7 @@ const alert = Style { color: :yellow, bold: true }
 pub fn show(edit app: App) {
   ui.with_size((columns, rows) => {
     fits = columns >= min_columns and rows >= min_rows
+    count_enters(edit app)
     if fits {
       watch_keys(edit app)
     } else {
@@ -43,7 +49,12 @@ pub fn show(edit app: App) {
     }
 
     visible_if(fits, () => current_screen(edit app))
-    if fits { reply_timer(edit app) }
+
+    // A timer that isn't called is dropped, so each starts again in full once the window fits.
+    if fits {
+      reply_timer(edit app)
+      enter_timers(edit app)
+    }
   })
 }
 
@@ -66,6 +77,14 @@ fn watch_keys(edit app: App) {
   })
 }
 
+// Every Enter counts, since one that's held may have begun on any screen.
+fn count_enters(edit app: App) {
+  ui.intercept_keys(event => {
+    if event is :key(:enter, _) { app.recent_enters += 1 }
+    false
+  })
+}
+
 fn is_pressed_twice(edit app: App, request: Request) -> Bool {
   help = request.name.replace("_", " ")
   ui.is_pressed(:char(request.key), help: help) and app.question.confirm(request)
@@ -75,6 +94,16 @@ fn reply_timer(edit app: App) {
   if app.is_reading_rules() or app.phase is not :talking { return }
   if app.round.is_computers_turn() and ui.after("reply {app.round.history.size}", thinking_time) {
     app.hear_reply()
+  }
+}
+
+fn enter_timers(edit app: App) {
+  if app.phase is :replay(_, _) and not app.has_seen_verdict and ui.after("verdict", verdict_time) {
+    app.has_seen_verdict = true
+  }
+
+  if app.recent_enters > 0 and ui.after("enter {app.recent_enters}", enter_pause) {
+    app.recent_enters = 0
   }
 }
 
@@ -306,7 +335,7 @@ fn replay_keys(edit app: App, ending: Reveal) {
   if ui.is_pressed(:left, help: "back") { app.step_replay(-1) }
   if ui.is_pressed(:right, help: "forward") { app.step_replay(1) }
   next = if ending.verdict is :deduced { "go on" } else { "try a new shelf" }
-  if ui.is_pressed(:enter, help: next) { app.move_on() }
+  if ui.is_pressed(:enter, help: next) and app.may_leave_replay() { app.move_on() }
 }
 
 fn beliefs(round: Round, lines: Size, gift: Gift) {

@@ -35,7 +35,7 @@ test "a deduction leads to the next round" {
 test "a guess, right or wrong, deals the round again" {
   var game = Game.new(:first_words)
   shelf = game.app.round.shelf
-  screen = game.press("\r {each(game.candidates()).item.name.upper_ascii()}\r")
+  screen = game.name(" {each(game.candidates()).item.name.upper_ascii()}")
   expect screen.contains("A lucky guess") or screen.contains("No, it isn't")
   expect game.press("\r").contains("Round 1") and game.app.round.shelf != shelf
 }
@@ -43,7 +43,7 @@ test "a guess, right or wrong, deals the round again" {
 test "once the gift is shown, no key leads back to the same shelf" {
   var game = Game.new(:first_words)
   shelf = game.app.round.shelf
-  _ = game.press("\r{shelf[0].item.name}\r")
+  _ = game.name(shelf[0].item.name)
   game.session.send_event(each(game.session.active_events()))
   _ = game.press("\x1b")
   expect game.app.phase is :replay(_, _) or game.app.round.shelf != shelf
@@ -152,7 +152,7 @@ test "hints cost one star, untruths another, and a guess all of them" {
   expect game.press("3").contains("★★★")
   expect game.press("hhhh").contains("★★☆")
   expect game.press("22").contains("★☆☆")
-  expect game.press("\r{game.candidates()[0].item.name}\r").contains("☆☆☆")
+  expect game.name(game.candidates()[0].item.name).contains("☆☆☆")
   expect game.press("\r").contains("★★★")
 }
 
