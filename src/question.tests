@@ -144,3 +144,26 @@ test "Ctrl-C doesn't ask" {
   _ = game.press(each("", "q", "h", "?", "\r") + "\x03")
   expect game.session.has_quit()
 }
+
+test "a question lapses, and then a name that begins with its key costs nothing" {
+  var game = Game.new(:cousin_visits, 3)
+  before = game.resize(80, 23)
+  _ = game.press("q")
+  expect game.wait(4s).contains(asks_to_quit) and game.wait(2s) == before
+  expect game.press("quilt") == before and not game.session.has_quit()
+  _ = game.press("h")
+  _ = game.wait(6s)
+  expect game.press("hat") == before and before.contains("★★★")
+  _ = game.press("q")
+  _ = game.wait(3s)
+  _ = game.press("q")
+  expect game.session.has_quit()
+}
+
+test "the h that asks again after watch has five seconds of its own" {
+  var game = Game.new(:whole_shop)
+  _ = game.press("watch")
+  _ = game.wait(3s)
+  _ = game.press("h")
+  expect game.wait(4999ms).contains(asks_for_hint) and not game.wait(1ms).contains(asks_for_hint)
+}
