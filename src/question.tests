@@ -1,3 +1,4 @@
+import random { Rng }
 import ./driver { Game, escape, wheel_up }
 import ./reader
 
@@ -166,4 +167,63 @@ test "the h that asks again after watch has five seconds of its own" {
   _ = game.wait(3s)
   _ = game.press("h")
   expect game.wait(4999ms).contains(asks_for_hint) and not game.wait(1ms).contains(asks_for_hint)
+}
+
+type Action = same_key | other_key | resize | nothing
+
+// These add up to five seconds, and to either side of it.
+const pauses: [Duration; 6] = [0ms, 1ms, 1s, 2500ms, 4999ms, 5s]
+
+// Does things at random until the key ought to be an answer, and returns the game after that.
+fn fidget(take game: Game, key: Str, question: Str, edit rng: Rng) -> Game {
+  var time_left = 0s, fits = true
+  loop {
+    match Action.all[rng.below(Action.all.size)] {
+      :same_key => {
+        _ = game.press(key)
+        if fits and time_left > 0s { return game }
+        if fits { time_left = 5s }
+      }
+      :other_key => {
+        _ = game.press("x")
+        if fits { time_left = 0s }
+      }
+      :resize => {
+        fits = not fits
+        _ = game.resize(80, if fits { 23 } else { 22 })
+        if time_left > 0s { time_left = 5s }
+      }
+      :nothing => {}
+    }
+
+    pause = pauses[rng.below(pauses.size)]
+    if fits { time_left -= pause }
+    expect game.wait(pause).contains(question) == (fits and time_left > 0s)
+    expect not game.session.has_quit() and not game.app.took_hint
+  }
+}
+
+test "every question stands for five seconds in a window that fits, and only then is answered" {
+  set_time_limit(120s)
+  (key, question, screen) = each(
+    ("q", asks_to_quit, "replies"),
+    ("q", asks_to_quit, "rules"),
+    ("q", asks_to_quit, "replay"),
+    ("h", asks_for_hint, "your turn"),
+    ("n", asks_for_game, "final score"),
+  )
+  var game = Game.new(:cousin_visits, 3), rng = random.new(0)
+  match screen {
+    "replies" => _ = game.press("1")
+    "rules" => _ = game.press("?")
+    "replay" => _ = game.press("\rvase\r")
+    "final score" => game = at_final_score()
+    else => {}
+  }
+
+  for _ in 0..20 {
+    after = fidget(game, key, question, edit rng)
+    expect after.session.has_quit() == (key == "q") and after.app.took_hint == (key == "h")
+    expect (after.app.level is :first_words) == (key == "n")
+  }
 }
