@@ -18,7 +18,8 @@
 6. The game doesn't give the gift away. A hint or a refusal tells me only what I could have deduced,
    and whether I'm told that a round can't be won depends only on my color and what has been said.
 7. In round 1, once I've used both turns I can always deduce the gift, whatever true things I said.
-8. Typing a gift's name outside the name box never ends my game, takes a hint or costs a star.
+8. Typing a gift's name outside the name box never ends my game, takes a hint or costs a star,
+   unless its first letter answers a question that I asked in the five seconds before.
 9. The game never moves on while the window is too small, and otherwise it shows the whole shelf
    and, on my turn, every remark.
 10. In rounds 7 and 8, careful play always wins, and I never win if Cousin knows the gift.
@@ -90,10 +91,11 @@
   window was too small. An ignored Enter isn't kept for later, but like any key it withdraws a
   question.
 - q, h and the final score's n ask first, and act only if the very next key is the same one. Any
-  other key, or a paste, withdraws the question and then does what it always does. A reply leaves it
-  standing.
+  other key, or a paste, withdraws the question and then does what it always does. The question
+  lapses five seconds after the key that last asked it, and leaves the screen. A reply neither ends
+  nor lengthens that time.
 - The h that ends "watch" asks, but an h straight after it only asks again, since it may begin "hat"
-  (rule 8). After a q or an h that ended no name, the same key is always the answer. So is an n
-  after any n, even the one that ends "apron", since no name begins with n.
+  (rule 8). After a q or an h that ended no name, the same key is the answer if it's in time. So is
+  an n after any n, even the one that ends "apron", since no name begins with n.
 - The conversation returns to its end when anybody speaks or the replay moves a step. Otherwise it
   stays where you scrolled it.

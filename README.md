@@ -39,14 +39,16 @@ You may reason from what a remark says, but not from why the speaker chose it.
 | ← → | Step through the replay |
 | ↑ ↓ | In the replay, scroll what everyone could deduce, if it doesn't fit |
 | Page Up, Page Down | Scroll the conversation. A new line or a replay step returns to its end |
-| h twice, q twice | Take a hint, quit. The first press asks, and any other key withdraws the question |
+| h twice, q twice | Take a hint, quit. The first press asks. Any other key withdraws the question, and it lapses after five seconds |
 | n twice | On the final score, start a new game. It asks first too |
 | ? | Read the rules |
 | Ctrl-C | Quit at once |
 
 So that a doubled or held Enter doesn't skip the verdict, Enter can't leave the replay in its first
 second, or within a quarter of a second of another Enter. A stray Enter that's slower than that does
-leave it.
+leave it. And for the five seconds that a question stands, a name that begins with its key answers
+it, as "quilt" does after q. Both waits stop while the window is too small, and start again in full
+afterward.
 
 ## What's proved
 
@@ -112,8 +114,10 @@ lost is only tested.
   conversation on a few shelves of each round.
 - That a window that's too small holds the game, and gives it back as it was.
 - That a name typed outside the name box never quits, takes a hint or starts a new game. Every name
-  is tried, straight after every other. If you've just pressed q or h yourself, a name that begins
-  with that letter does answer the question.
+  is tried, straight after every other. If you've pressed q or h yourself in the last five seconds,
+  a name that begins with that letter does answer the question.
+- When Enter leaves the replay, and when a question lapses. Both are tried with random keys, pauses
+  and changes of the window's size.
 - That the screen doesn't give the gift away. Games that you can't yet tell apart are played side by
   side, and have to match in their text, styles, keys and pauses.
 - That each sentence, each remark in a hint and each reason means what its remark does. These are

@@ -13,6 +13,8 @@ const longest_name = Item.all.map(item => item.name.size).max() else 0
 pub type Question {
   // What the player has been asked to confirm.
   pub readonly pending: Request? = none,
+  // This tells a question from the same one asked again, which has its own time to stand.
+  pub readonly times_asked: Int = 0,
   last_letters: Text = "",
 }
 
@@ -41,5 +43,8 @@ pub fn Question.confirm(edit self, request: Request) -> Bool {
 
   is_answer = @pending == request
   @pending = if is_answer { none } else { request }
+  if not is_answer { @times_asked += 1 }
   is_answer
 }
+
+pub fn Question.lapse(edit self) { @pending = none }

@@ -18,6 +18,9 @@ const thinking_time = 1500ms
 const verdict_time = 1s
 const enter_pause = 250ms
 
+// A question lapses this long after the key that last asked it.
+const question_time = 5s
+
 const side_width = 35
 
 // The smallest window that shows round 6's whole shelf and every remark.
@@ -54,6 +57,7 @@ pub fn show(edit app: App) {
     if fits {
       reply_timer(edit app)
       enter_timers(edit app)
+      question_timer(edit app)
     }
   })
 }
@@ -104,6 +108,13 @@ fn enter_timers(edit app: App) {
 
   if app.recent_enters > 0 and ui.after("enter {app.recent_enters}", enter_pause) {
     app.recent_enters = 0
+  }
+}
+
+fn question_timer(edit app: App) {
+  if app.question.pending is not none
+      and ui.after("question {app.question.times_asked}", question_time) {
+    app.question.lapse()
   }
 }
 
