@@ -70,3 +70,22 @@ test "a hint passes over the only safe remark if that loses" {
   expect hint(edit game) == "Your marks are now up to date. Try saying: I'm sure Twin doesn't know."
   expect_two_stars(edit game, twin_doesnt_know, "watch")
 }
+
+fn expect_to_wait(edit game: Game) {
+  screen = game.press("h")
+  expect reader.notice(game.frame()) == "Wait for the answer."
+  expect screen.contains("★★★") and not screen.contains("×")
+}
+
+test "while Twin or Cousin is thinking, h says to wait, at once and for nothing" {
+  var game = start(:three_heads, 15)
+  _ = game.press(dont_know)
+  for _ in 0..2 { expect_to_wait(edit game) }
+  game.wait_for_reply()
+  expect_to_wait(edit game)
+  game.wait_for_reply()
+  screen = game.press("h")
+  expect screen.contains("It costs a star.") and screen.contains("★★★")
+  _ = game.press("h")
+  expect reader.notice(game.frame()) == "Your marks are now up to date. Try saying: I don't know."
+}
