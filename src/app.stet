@@ -91,8 +91,13 @@ pub fn App.hear_reply(edit self) {
 
 // A hint also corrects the player's pencil marks.
 pub fn App.take_hint(edit self) {
-  claim every gift in @round.shelf {
-    @pencil.crossed.has(gift) == not @round.talk.clues.possible.has(gift)
+  // While somebody is thinking, it only leaves a notice.
+  claim if @round.is_computers_turn() {
+    identical(self, App { ..old self, notice: @notice })
+  } else {
+    @took_hint and every gift in @round.shelf {
+      @pencil.crossed.has(gift) == not @round.talk.clues.possible.has(gift)
+    }
   }
 
   @took_hint = true

@@ -232,6 +232,20 @@ test "a beginner who only says whether they know wins round 1" {
   expect screen.contains("Yes, it's the") and screen.contains("★★★")
 }
 
+test "while anybody is thinking, h says to wait and does nothing else, even if you know the gift" {
+  set_time_limit(120s)
+  seed = each(0..2)
+  var played = Game.new(each(Level.all), seed)
+  _ = talk(edit played, :careless, seed, (edit game, visitor) => {
+    if visitor.heard.size % visitor.people.size == 0 { return }
+    above_notice = game.press(" ").lines()[..21].join("\n")
+    for _ in 0..3 {
+      expect game.press("h").starts_with(above_notice)
+      expect reader.notice(game.frame()) == "Wait for the answer."
+    }
+  })
+}
+
 test "a hint's marks and advice are what the visitor could have worked out" {
   set_time_limit(120s)
   seed = each(0..4)
