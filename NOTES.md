@@ -53,6 +53,8 @@
   for some gift that draws the same replies, a hint keeps to the usual remark (rule 14).
 - In rounds 7 and 8, if a remark is due and none is safe, a hint first says "Nothing is safe now."
   No remark is due once you know the gift.
+- While the twin or the cousin is thinking, h shows "Wait for the answer." at once, even if you know
+  the gift. It asks nothing, costs nothing and changes no mark.
 - A way to win is any true remarks of yours, or none, after which naming the gift would earn stars,
   given the replies that the twin and the cousin would really make.
 - A round is plainly lost once your turn comes and there's no way to win for any gift of your color

@@ -40,6 +40,7 @@ You may reason from what a remark says, but not from why the speaker chose it.
 | ↑ ↓ | In the replay, scroll what everyone could deduce, if it doesn't fit |
 | Page Up, Page Down | Scroll the conversation. A new line or a replay step returns to its end |
 | h twice, q twice | Take a hint, quit. The first press asks. Any other key withdraws the question, and it lapses after five seconds |
+| h | While Twin or Cousin is thinking, it only tells you to wait, and costs nothing |
 | n twice | On the final score, start a new game. It asks first too |
 | ? | Read the rules |
 | Ctrl-C | Quit at once |

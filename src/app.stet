@@ -100,10 +100,12 @@ pub fn App.take_hint(edit self) {
     }
   }
 
+  given = hint.suggest(@round)
+  @notice = wording.advice(@level.party, given)
+  if given is :listen { return }
   @took_hint = true
   @pencil.crossed = @round.shelf.filter(gift => not @round.talk.clues.possible.has(gift))
-  advice = wording.advice(@level.party, hint.suggest(@round))
-  @notice = if @level.is_guided { advice } else { "Your marks are now up to date. {advice}" }
+  if not @level.is_guided { @notice = "Your marks are now up to date. {@notice}" }
 }
 
 pub fn App.enter(edit self, take phase: Phase) {

@@ -53,12 +53,12 @@ pub fn best_remark(talk: Talk, detail: Detail) -> Remark {
 }
 
 pub fn suggest(round: Round) -> Hint {
-  claim (result is :name_it) == would_know(round.talk.clues.possible, round.player_detail())
-  claim if result is not :name_it {
-    (result is :guess) == (round.talk.turns_left == 0)
-      and (result is :say(_) | :risk(_)) == round.is_players_turn()
+  claim (result is :listen) == round.is_computers_turn()
+  claim if result is not :listen {
+    (result is :name_it) == would_know(round.talk.clues.possible, round.player_detail())
   }
 
+  claim if result is not :listen | :name_it { (result is :guess) == (round.talk.turns_left == 0) }
   claim if result is :say(remark) | :risk(remark) {
     (talk, detail) = (round.talk, round.player_detail())
     usual = usual_remark(talk, detail)
@@ -77,9 +77,9 @@ pub fn suggest(round: Round) -> Hint {
   }
 
   (talk, detail) = (round.talk, round.player_detail())
+  if round.is_computers_turn() { return :listen }
   if talk.clues.knows(detail) { return :name_it }
   if talk.is_over() { return :guess }
-  if talk.speaker is not :player { return :listen }
   remark = if is_trap(round) { usual_remark(talk, detail) } else { best_remark(talk, detail) }
   if Play.careful.remarks(talk, detail).is_empty() { :risk(remark) } else { :say(remark) }
 }

@@ -89,9 +89,12 @@ fn count_enters(edit app: App) {
   })
 }
 
+fn is_pressed(request: Request) -> Bool {
+  ui.is_pressed(:char(request.key), help: request.name.replace("_", " "))
+}
+
 fn is_pressed_twice(edit app: App, request: Request) -> Bool {
-  help = request.name.replace("_", " ")
-  ui.is_pressed(:char(request.key), help: help) and app.question.confirm(request)
+  is_pressed(request) and app.question.confirm(request)
 }
 
 fn reply_timer(edit app: App) {
@@ -311,7 +314,15 @@ fn remark_menu(edit app: App) {
 
   if ui.is_pressed(:enter, help: "name the gift") { app.enter(:naming("")) }
   if not app.level.is_guided { pencil_keys(edit app) }
-  if is_pressed_twice(edit app, :hint) { app.take_hint() }
+
+  // While somebody is thinking a hint costs nothing, so there's nothing to ask.
+  wants_hint = if app.round.is_computers_turn() {
+    is_pressed(:hint)
+  } else {
+    is_pressed_twice(edit app, :hint)
+  }
+
+  if wants_hint { app.take_hint() }
 }
 
 fn name_input(edit app: App) {

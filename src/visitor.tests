@@ -246,11 +246,12 @@ test "while anybody is thinking, h says to wait and does nothing else, even if y
   })
 }
 
-test "a hint's marks and advice are what the visitor could have worked out" {
+test "at any other time, a hint's marks and advice are what the visitor could have worked out" {
   set_time_limit(120s)
   seed = each(0..4)
   var played = Game.new(each(Level.all), seed)
   _ = talk(edit played, :careless, seed, (edit game, visitor) => {
+    if visitor.heard.size % visitor.people.size != 0 { return }
     screen = game.press(" hh")
     frame = game.frame()
     kept = reader.shelf(frame).filter(drawn => drawn.tag.is_empty())
@@ -260,8 +261,6 @@ test "a hint's marks and advice are what the visitor could have worked out" {
       expect advice == "Only one gift of your color is left. Name it!"
     } else if screen.contains("No turns left") {
       expect advice == "The talk didn't settle it, so you'll have to guess."
-    } else if visitor.heard.size % visitor.people.size != 0 {
-      expect advice == "Wait for the answer."
     } else {
       (party, real) = (game.app.level.party, visitor.candidates()[0])
       model = Model { party, shelf: visitor.shelf, real, lines: visitor.heard }
