@@ -3,6 +3,8 @@ import ./dealer { Level }
 import ./driver { Game }
 import ./reader
 
+const lost = "This round can't be won now. Press Enter to name a gift and see the replay."
+
 const dont_know = "1"
 const twin_doesnt_know = "5"
 const cousin_doesnt_know = "7"
@@ -88,4 +90,23 @@ test "while Twin or Cousin is thinking, h says to wait, at once and for nothing"
   expect screen.contains("It costs a star.") and screen.contains("★★★")
   _ = game.press("h")
   expect reader.notice(game.frame()) == "Your marks are now up to date. Try saying: I don't know."
+}
+
+test "in a lost round, a hint corrects the marks, costs a star and says that it's lost" {
+  var game = on_turn_2(:not_a_word, 1, dont_know)
+  expect hint(edit game) == "Your marks are now up to date. {lost}"
+  kept = reader.shelf(game.frame()).filter(drawn => drawn.tag.is_empty())
+  expect kept.map(drawn => drawn.gift) == game.app.round.talk.clues.possible
+  expect game.press("").contains("×") and game.press("").contains("★★☆")
+}
+
+test "in a guided round it says just that" {
+  var game = on_turn_2(:cousin_visits, 3, cousin_doesnt_know)
+  expect hint(edit game) == lost
+}
+
+test "a lost round's hint still says to name a gift that you know" {
+  var game = on_turn_2(:the_surprise, 3, dont_know)
+  expect reader.prompt(game.frame()) == lost
+  expect hint(edit game) == "Only one gift of your color is left. Name it!"
 }
