@@ -59,6 +59,7 @@ pub fn suggest(round: Round) -> Hint {
   }
 
   claim if result is not :listen | :name_it { (result is :guess) == (round.talk.turns_left == 0) }
+  claim if round.is_plainly_lost { result is not :say(_) | :risk(_) }
   claim if result is :say(remark) | :risk(remark) {
     (talk, detail) = (round.talk, round.player_detail())
     usual = usual_remark(talk, detail)

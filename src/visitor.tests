@@ -252,6 +252,7 @@ test "at any other time, a hint's marks and advice are what the visitor could ha
   var played = Game.new(each(Level.all), seed)
   _ = talk(edit played, :careless, seed, (edit game, visitor) => {
     if visitor.heard.size % visitor.people.size != 0 { return }
+    prompt = reader.prompt(game.frame())
     screen = game.press(" hh")
     frame = game.frame()
     kept = reader.shelf(frame).filter(drawn => drawn.tag.is_empty())
@@ -261,6 +262,8 @@ test "at any other time, a hint's marks and advice are what the visitor could ha
       expect advice == "Only one gift of your color is left. Name it!"
     } else if screen.contains("No turns left") {
       expect advice == "The talk didn't settle it, so you'll have to guess."
+    } else if prompt.starts_with("This round can't be won now.") {
+      expect advice == prompt
     } else {
       (party, real) = (game.app.level.party, visitor.candidates()[0])
       model = Model { party, shelf: visitor.shelf, real, lines: visitor.heard }
