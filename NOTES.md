@@ -63,6 +63,8 @@
 - From then on, each turn of yours says "This round can't be won now." where it would ask you to say
   something. That's only advice, and costs no star. Hints, refusals, questions and the name box take
   its place, and it isn't shown while anybody is thinking, after the last turn or in the replay.
+- In such a round, a hint that would suggest a remark gives that whole line instead, with no "Nothing
+  is safe now." It corrects your marks and costs a star as ever.
 - "I knew you didn't know" answers only the line just before it, which has to be "I don't know".
   It's about what the speaker knew before hearing that line.
 - You may reason from what a remark says, but not from why the speaker chose it. The same goes for

@@ -7,7 +7,7 @@ import ./talk { Talk, choose_remark, has_safe_remark, rules_something_out, true_
 import ./trap { is_trap }
 
 // A remark is a risk if it's made at a surprise, and nothing is safe.
-pub type Hint = name_it | guess | listen | say(Remark) | risk(Remark)
+pub type Hint = name_it | guess | listen | give_up | say(Remark) | risk(Remark)
 
 // Counts the gifts of the player's color that have a way to win after this remark of theirs.
 fn winnable_after(talk: Talk, detail: Detail, remark: Remark) -> Int {
@@ -59,7 +59,8 @@ pub fn suggest(round: Round) -> Hint {
   }
 
   claim if result is not :listen | :name_it { (result is :guess) == (round.talk.turns_left == 0) }
-  claim if round.is_plainly_lost { result is not :say(_) | :risk(_) }
+  claim if result is :give_up | :say(_) | :risk(_) { (result is :give_up) == round.is_plainly_lost }
+
   claim if result is :say(remark) | :risk(remark) {
     (talk, detail) = (round.talk, round.player_detail())
     usual = usual_remark(talk, detail)
@@ -81,6 +82,7 @@ pub fn suggest(round: Round) -> Hint {
   if round.is_computers_turn() { return :listen }
   if talk.clues.knows(detail) { return :name_it }
   if talk.is_over() { return :guess }
+  if round.is_plainly_lost { return :give_up }
   remark = if is_trap(round) { usual_remark(talk, detail) } else { best_remark(talk, detail) }
   if Play.careful.remarks(talk, detail).is_empty() { :risk(remark) } else { :say(remark) }
 }

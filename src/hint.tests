@@ -11,8 +11,8 @@ test "at a surprise, a hint suggests a safe remark" {
   expect suggest(start(:surprise, :apron)) == :say(:doesnt_know(:twin))
 }
 
-test "a hint says that nothing is safe, but only if a remark is due" {
-  (item, expected) = each((Item.banjo, Hint.risk(:dont_know)), (Item.apron, Hint.name_it))
+test "a hint gives a lost round up, but only if a remark is due" {
+  (item, expected) = each((Item.banjo, Hint.give_up), (Item.apron, Hint.name_it))
   var round = start(:surprise, item)
   round.say(:dont_know)
   round.hear_reply()

@@ -35,7 +35,7 @@ fn breaks_rule_14(model: Model, turn_limit: Size) -> Bool {
 }
 
 // Returns how many hints passed over the best remark.
-fn check_every_talk(take round: Round, model: Model) -> Int {
+fn check_every_talk(take round: Round, model: Model, was_lost: Bool) -> Int {
   while round.is_computers_turn() { round.hear_reply() }
   (given, limit) = (hint.suggest(round), round.turn_limit)
   if model.player_knows() or is_over(model, limit) {
@@ -43,15 +43,24 @@ fn check_every_talk(take round: Round, model: Model) -> Int {
     return 0
   }
 
+  is_lost = was_lost or model.winnable(limit) == 0
   (best, usual) = (model.best_line(limit), model.reply(:player))
   expected = if best != usual and breaks_rule_14(model, limit) { usual } else { best }
   is_risk = model.party is :surprise and model.safe(:player).is_empty()
-  expect given == if is_risk { :risk(expected.remark) } else { :say(expected.remark) }
+  expect given
+    == if is_lost {
+      :give_up
+    } else if is_risk {
+      :risk(expected.remark)
+    } else {
+      :say(expected.remark)
+    }
+
   var passed_over = if expected == best { 0 } else { 1 }
   for line in model.truths(:player) {
     var next = copy round
     next.say(line.remark)
-    passed_over += check_every_talk(next, after_replies(model.after(line)))
+    passed_over += check_every_talk(next, after_replies(model.after(line)), is_lost)
   }
 
   passed_over
@@ -61,11 +70,8 @@ fn check_shelf(level: Level, seed: Int) -> Int {
   var rng = random.new(seed)
   dealt = deal(level, edit rng)
   dealt.talk.clues.candidates(dealt.player_detail()).sum(real => {
-    check_every_talk(Round.new(dealt.talk, real), Model {
-      party: level.party,
-      shelf: dealt.shelf,
-      real,
-    })
+    model = Model { party: level.party, shelf: dealt.shelf, real }
+    check_every_talk(Round.new(dealt.talk, real), model, false)
   })
 }
 

@@ -57,7 +57,7 @@ test "a wasted turn loses the round, and each later turn says so" {
   expect game.press("\rkite\r").contains("A lucky guess! It's the kite")
 }
 
-test "the name box, a question, a refusal and a hint take the line's place" {
+test "the name box, a question and a refusal take the line's place, and a hint repeats it" {
   var game = after_wasted_turn()
   for (keys, shown) in [
     ("\r", "Which gift is it?"),
@@ -73,7 +73,7 @@ test "the name box, a question, a refusal and a hint take the line's place" {
   expect reader.notice(game.frame())
     == "That isn't true, and nobody in this family lies. Look at your row again."
   _ = game.press("hh")
-  expect reader.notice(game.frame()) == "Try saying: I don't know."
+  expect reader.notice(game.frame()) == lost
   expect say(edit game, dont_know) == lost
 }
 
@@ -139,6 +139,7 @@ test "the line comes back, even if a reply leaves a way to win with a gift that 
   var game = Game.new(:the_surprise, 1166)
   for _ in 0..2 { expect say(edit game, dont_know) == lost }
   expect not solver.is_hopeless(game.app.round.talk, game.app.round.player_detail())
+  expect game.press("hh").contains(lost)
 }
 
 test "the line doesn't tell which gift it is, when only the real one is lost" {

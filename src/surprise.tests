@@ -82,14 +82,16 @@ test "an unsafe line gets a warning, and a spoiled surprise is dealt again" {
   expect game.app.round.shelf != for_cousin() and game.app.scores.is_empty()
 }
 
-test "the screen doesn't tell whether the cousin knows, and then nothing is safe" {
+test "the screen doesn't tell whether the cousin knows, and then the round is lost" {
   var game = start(:banjo), spoiled = start(:apron)
   expect game.press(dont_know) == spoiled.press(dont_know)
   expect game.frame().runs() == spoiled.frame().runs()
   expect hear(edit game) == hear(edit spoiled) and game.frame().runs() == spoiled.frame().runs()
   expect hear(edit game) == "3 Cousin I knew Twin didn't know. × lamp, mug"
+  expect game.app.round.is_plainly_lost and game.app.round.remarks(:careful).is_empty()
   _ = game.press("hh")
-  expect reader.notice(game.frame()) == "Nothing is safe now. Try saying: I don't know."
+  expect reader.notice(game.frame())
+    == "This round can't be won now. Press Enter to name a gift and see the replay."
   expect say(edit game, dont_know) == "4 You I don't know. × kite ! Cousin would know: apron, banjo"
   expect hear(edit game) == "5 Twin I knew you didn't know. × apron, clock"
   expect game.press("").contains("! Cousin would know: apron, banjo")

@@ -415,8 +415,7 @@ fn prompt(app: App) -> Text {
     :finished => panic("the finale has no prompt")
     :talking if talk.is_over() => "The shop is closing. Press Enter to name the gift."
     :talking if app.round.is_computers_turn() => "{talk.speaker.title} is thinking…"
-    :talking if app.round.is_plainly_lost =>
-      "This round can't be won now. Press Enter to name a gift and see the replay."
+    :talking if app.round.is_plainly_lost => wording.lost_line
     :talking => "Press a number to say something true, or Enter if you can name the gift."
   }
 }

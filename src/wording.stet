@@ -5,6 +5,8 @@ import ./logic { Line }
 import ./round { Reveal, Round }
 import ./talk { Party }
 
+pub const lost_line = "This round can't be won now. Press Enter to name a gift and see the replay."
+
 pub fn names(gifts: [Gift]) -> Text { gifts.map(gift => gift.item.name).join(", ") }
 
 pub fn detail(known: Detail) -> Text {
@@ -88,6 +90,7 @@ pub fn advice(party: Party, given: Hint) -> Text {
     :name_it => "Only one gift of your color is left. Name it!"
     :guess => "The talk didn't settle it, so you'll have to guess."
     :listen => "Wait for the answer."
+    :give_up => lost_line
     :say(remark) => "Try saying: {sentence(party, Line { speaker: :player, remark })}"
     :risk(remark) => "Nothing is safe now. {advice(party, :say(remark))}"
   }
