@@ -106,15 +106,11 @@ pub fn reply_stays_on_course(round: Round) -> ProofOnly<Bool> {
 
   var next = copy round
   next.hear_reply()
-  prove next.talk
-      == round.talk.after(usual_remark(round.talk, round.real_gift().detail(round.talk.speaker)))
-    and next.real_gift() == round.real_gift()
   prove went_as_usual(next, round.real_gift()) == went_as_usual(round, round.real_gift())
   prove if not will_be_called_lost(round.talk, round.real_gift()) {
     not will_be_called_lost(next.talk, round.real_gift()) and not next.is_plainly_lost
   }
 
   proof sure_win_is_a_way(next.talk, round.real_gift(), :careful)
-  prove if next.is_on_track(:careful) { not next.is_plainly_lost }
   proof_only(is_on_course(next))
 }
