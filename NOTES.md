@@ -2,11 +2,11 @@
 
 ## Open questions
 - **When rules 14 and 16 clash, is it right that 14 wins?** In `--round 8 --seed 10659`, follow the
-  hint on turn 1. On turn 2, "I'm sure Twin doesn't know." keeps two gifts winnable and "I don't
-  know." only one. But those two would have drawn other replies, and the one is the real gift, so the
-  first remark gets the round called lost. The hint suggests the second. This takes about one shelf
-  in 7,000 of round 8, and I found it in no other round. Counting only the gifts that would have drawn
-  the same replies should end the clash, but would change other hints too.
+  hint on turn 1. On turn 2, "I'm sure Twin doesn't know." keeps two gifts winnable, and "I don't
+  know." only one. But that one is the real gift, and the other two would have drawn other replies.
+  So the first remark gets the round called lost, and the hint suggests the second. This takes about
+  one shelf in 7,000 of round 8, and I found it in no other round. The exception is all in
+  src/trap.stet, and covers only a player who has made the usual remark on every turn so far.
 
 ## Rules that must always hold
 1. Nobody lies: not my twin, not my cousin, and not I.
@@ -49,8 +49,8 @@
   usual remark, then a safe one (in rounds 7 and 8), then one that rules a gift out, and then the
   lowest number in the menu. The usual remark is the one that you'd make by choosing as the twin
   does.
-- If you've made only the usual remarks, and hints chosen in that way would get the round called lost
-  for some gift that draws the same replies, a hint keeps to the usual remark (rule 14).
+- If you've made only the usual remarks, and hints chosen in that way would get the round called
+  lost for some gift that draws the same replies, a hint keeps to the usual remark (rule 14).
 - In rounds 7 and 8, if a remark is due and none is safe, a hint first says "Nothing is safe now."
   No remark is due once you know the gift.
 - While the twin or the cousin is thinking, h shows "Wait for the answer." at once, even if you know
@@ -60,11 +60,13 @@
 - A round is plainly lost once your turn comes and there's no way to win for any gift of your color
   that's left. If one of them has a way, you aren't told, even when the real gift has none, since
   that would say which gift it isn't (rules 6 and 12).
+- Once a round has been called lost it stays so, even if a later reply opens a way to win for
+  another gift of your color.
 - From then on, each turn of yours says "This round can't be won now." where it would ask you to say
   something. That's only advice, and costs no star. Hints, refusals, questions and the name box take
   its place, and it isn't shown while anybody is thinking, after the last turn or in the replay.
-- In such a round, a hint that would suggest a remark gives that whole line instead, with no "Nothing
-  is safe now." It corrects your marks and costs a star as ever.
+- In such a round, a hint that would suggest a remark gives that whole line instead, with no
+  "Nothing is safe now." It corrects your marks and costs a star as ever.
 - "I knew you didn't know" answers only the line just before it, which has to be "I don't know".
   It's about what the speaker knew before hearing that line.
 - You may reason from what a remark says, but not from why the speaker chose it. The same goes for

@@ -23,6 +23,11 @@ game says "This round can't be won now.", and says it again on each later turn. 
 and you can play on. A round can also be lost before you're told. The game waits until no gift of
 your color could be won, since telling you sooner would help to give the gift away.
 
+A hint suggests the true remark that leaves a way to win for the most gifts of your color. It
+doesn't know which is the real one, so it isn't sure to win. In a tie it prefers the *usual*
+remark, which you'd make by choosing as Twin does. On a rare shelf there's a *trap*, where following
+such hints from the start could get the round called lost. There a hint keeps to the usual remark.
+
 You may reason from what a remark says, but not from why the speaker chose it.
 
 ## Playing
@@ -73,14 +78,17 @@ don't rule out a panic.
   first line after which Cousin knew.
 - In rounds 7 and 8, a line has a warning exactly when it's an unsafe one of yours. That lists just
   the gifts of your color that it left alone in their wrapping.
-- If it's your turn and you don't know the gift, a hint in those rounds suggests a remark of careful
-  play. It says that nothing is safe only when that's so. Once you've strayed from careful play, a
-  hint's remark may lose where another would win.
+- If it's your turn and you don't know the gift, a hint suggests a true remark or, exactly when the
+  round has been called lost, gives it up. Except at a trap, no true remark leaves more gifts of
+  your color winnable. At a trap it's the usual remark, and so it is whenever that's as good as any.
+  With a remark, the hint says that nothing is safe exactly when that's so.
+- While Twin or Cousin is thinking, a hint only says to wait, and changes nothing else. At any other
+  time it corrects your marks.
 - The game calls a round lost as soon as your turn comes back and no gift of your color that's left
   could be won, given the replies that Twin and Cousin would really make. It never takes that back,
   and nothing that you say or name afterward wins the round.
-- Round 1 is never called lost. Nor is a round in which you've only made remarks that a hint could
-  have suggested.
+- Round 1 is never called lost. Nor is a round in which you've only played carefully, or one in
+  which you've only made the remark that a hint suggests on each turn.
 - Hints, refusals, warnings, a misspelled name and whether the round is called lost don't give the
   gift away. They'd all be the same for any other gift of your color that drew the same replies,
   even if Cousin would know one of the two and not the other.
@@ -110,6 +118,8 @@ lost is only tested.
 - Which remark Twin and Cousin prefer. In rounds 7 and 8 a slow model predicts each reply and
   verdict, in every careful conversation on a dozen shelves of each, and in every conversation on
   one more.
+- How a hint breaks other ties, and that it sees a trap only where there is one. The slow model
+  predicts each hint, in every conversation on eight shelves of each round and on five with a trap.
 - That "This round can't be won now." is on the screen on your turns of a round that's called lost,
   and what takes its place. The slow model also says when a round ought to be called lost, in every
   conversation on a few shelves of each round.

@@ -1,5 +1,8 @@
 # Reviews
 
+The owner has answered questions 1 to 6 below. On 3 and 4 the game was right, and the others have
+been mended. NOTES.md has the rules as they are now.
+
 ## 2027-01-08, at 42be6eb
 
 **No bug found.**
