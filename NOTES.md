@@ -1,36 +1,27 @@
 # Notes
 
-## Open questions
-- **When rules 14 and 16 clash, is it right that 14 wins?** In `--round 8 --seed 10659`, follow the
-  hint on turn 1. On turn 2, "I'm sure Twin doesn't know." keeps two gifts winnable, and "I don't
-  know." only one. But that one is the real gift, and the other two would have drawn other replies.
-  So the first remark gets the round called lost, and the hint suggests the second. This takes about
-  one shelf in 7,000 of round 8, and I found it in no other round. The exception is all in
-  src/trap.stet, and covers only a player who has made the usual remark on every turn so far.
-
 ## Rules that must always hold
-1. Nobody lies: not my twin, not my cousin, and not I.
-2. My twin and my cousin don't peek. What each says depends only on their own detail, the shelf and
-   what has been said.
-3. A gift is crossed out if it contradicts something that was said, and only then.
-4. The real gift is never crossed out, so if I reason correctly I name the right one.
-5. Every shelf that I'm dealt can be solved within the turn limit, whichever gift of my color it is.
-6. The game doesn't give the gift away. A hint or a refusal tells me only what I could have deduced,
-   and whether I'm told that a round can't be won depends only on my color and what has been said.
-7. In round 1, once I've used both turns I can always deduce the gift, whatever true things I said.
-8. Typing a gift's name outside the name box never ends my game, takes a hint or costs a star,
-   unless its first letter answers a question that I asked in the five seconds before.
-9. The game never moves on while the window is too small, and otherwise it shows the whole shelf
-   and, on my turn, every remark.
-10. In rounds 7 and 8, careful play always wins, and I never win if Cousin knows the gift.
-11. In those rounds Twin never makes an unsafe remark when it has a true, safe one.
-12. Until I name the gift, nothing tells me whether Cousin knows, beyond what I could deduce.
-13. I'm never told that a round can't be won while I could still win it.
-14. I'm never told so in round 1, or while I've only made remarks that a hint could have suggested.
-15. Careful play is never called lost.
-16. No true remark leaves more gifts of my color winnable than the one that a hint suggests,
-    unless that would break rule 14.
-17. A hint is the same for any gift of my color that drew the same replies.
+- **Nobody lies:** not Twin, not Cousin, and not you.
+- **Nobody peeks.** What Twin and Cousin say depends only on their own detail, the shelf and what
+  has been said.
+- **Sound reasoning names the right gift.** A gift is crossed out exactly when it contradicts
+  something that was said, so the real gift never is.
+- **Every shelf can be solved** within the turn limit, whichever gift of your color it is. In round
+  1, any true remarks settle it. In rounds 7 and 8, careful play always wins.
+- **A surprise has to be kept.** In rounds 7 and 8 you never win if Cousin knows the gift, and Twin
+  never makes an unsafe remark when it has a true, safe one.
+- **The game gives nothing away.** Until you name a gift, hints, refusals, warnings and being told
+  that the round is lost depend only on your color and what has been said. So nothing tells you
+  which gift it is, or whether Cousin knows, beyond what you could deduce.
+- **A round is never called lost unfairly:** not while you could still win it, not in round 1, and
+  not while you've only played carefully, or only made the remarks that a hint would suggest.
+- **A hint keeps the most gifts winnable.** No true remark leaves a way to win for more gifts of
+  your color. The one exception is that following the hints must never get a round called lost,
+  even where another remark would keep more gifts winnable.
+- **A stray name is harmless.** Typing a gift's name outside the name box never ends your game,
+  takes a hint or costs a star, unless its first letter answers a question that's still standing.
+- **Nothing happens out of sight.** The game never moves on while the window is too small.
+  Otherwise it shows the whole shelf and, on your turn, every remark.
 
 ## Other rules
 - In one turn everybody speaks once: you, then the twin, then the cousin. Round 1 has two turns,
@@ -50,7 +41,7 @@
   lowest number in the menu. The usual remark is the one that you'd make by choosing as the twin
   does.
 - If you've made only the usual remarks, and hints chosen in that way would get the round called
-  lost for some gift that draws the same replies, a hint keeps to the usual remark (rule 14).
+  lost for some gift that draws the same replies, a hint keeps to the usual remark.
 - In rounds 7 and 8, if a remark is due and none is safe, a hint first says "Nothing is safe now."
   No remark is due once you know the gift.
 - While the twin or the cousin is thinking, h shows "Wait for the answer." at once, even if you know
@@ -59,7 +50,7 @@
   given the replies that the twin and the cousin would really make.
 - A round is plainly lost once your turn comes and there's no way to win for any gift of your color
   that's left. If one of them has a way, you aren't told, even when the real gift has none, since
-  that would say which gift it isn't (rules 6 and 12).
+  that would say which gift it isn't.
 - Once a round has been called lost it stays so, even if a later reply opens a way to win for
   another gift of your color.
 - From then on, each turn of yours says "This round can't be won now." where it would ask you to say
@@ -100,8 +91,8 @@
   other key, or a paste, withdraws the question and then does what it always does. The question
   lapses five seconds after the key that last asked it, and leaves the screen. A reply neither ends
   nor lengthens that time.
-- The h that ends "watch" asks, but an h straight after it only asks again, since it may begin "hat"
-  (rule 8). After a q or an h that ended no name, the same key is the answer if it's in time. So is
+- The h that ends "watch" asks, but an h straight after it only asks again, since it may begin "hat".
+  After a q or an h that ended no name, the same key is the answer if it's in time. So is
   an n after any n, even the one that ends "apron", since no name begins with n.
 - The conversation returns to its end when anybody speaks or the replay moves a step. Otherwise it
   stays where you scrolled it.

@@ -1,4 +1,4 @@
-// Following the hints never gets a round called lost (rule 14 in NOTES.md).
+// Following the hints never gets a round called lost.
 //
 // The best remark counts every gift that's left, even one that would have drawn other replies. So
 // on a rare shelf it gives up the real gift to keep two of those. That's a trap, and a hint avoids
