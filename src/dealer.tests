@@ -1,3 +1,4 @@
+import ./driver { real_gift }
 import ./listener { listen }
 import ./samples { names }
 
@@ -66,7 +67,7 @@ test "a seed starts rounds 2 to 6 on the shelves that it always has" {
   dealt = Level.all[1..6].map(level => {
     var rng = random.new(1)
     round = deal(level, edit rng)
-    "{round.name_gift(round.shelf[0]).gift.item.name}: {names(round.shelf)}"
+    "{real_gift(round).item.name}: {names(round.shelf)}"
   })
 
   expect dealt == [
@@ -92,7 +93,7 @@ test "a gift's place on the shelf doesn't tell whether it's the real one" {
     round = deal(:first_words, edit rng)
     expect round.shelf.map(gift => (Int(gift.color), Int(gift.price))).is_sorted()
     if round.talk.clues.candidates(round.player_detail()) is [cheaper, _] {
-      places.push(if round.name_gift(cheaper).gift == cheaper { 0 } else { 1 })
+      places.push(if real_gift(round) == cheaper { 0 } else { 1 })
     }
   }
 

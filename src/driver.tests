@@ -4,7 +4,15 @@ import extra/tui
 import ./app { App }
 import ./dealer { Level }
 import ./gifts { Gift }
+import ./reader
+import ./round { Round }
 import ./view
+
+// These are the keys for remarks in the menu.
+pub const dont_know = "1"
+pub const know = "2"
+pub const twin_doesnt_know = "5"
+pub const cousin_doesnt_know = "7"
 
 pub const up = "\x1b[A"
 pub const down = "\x1b[B"
@@ -15,11 +23,27 @@ pub const page_down = "\x1b[6~"
 pub const escape = "\x1b"
 pub const wheel_up = "\x1b[<64;10;15M"  // over the conversation
 
+pub const usual_prompt = "Press a number to say something true, or Enter if you can name the gift."
+
+pub const lost_prompt =
+  "This round can't be won now. Press Enter to name a gift and see the replay."
+
+// A round keeps its gift private, and tells it only in a verdict. Every verdict has it, and asking
+// for one changes nothing, so it doesn't matter which gift this names.
+pub fn real_gift(round: Round) -> Gift { round.name_gift(round.shelf[0]).gift }
+
 pub data Game { app: App, session: ui.Session }
 
 pub fn Game.new(level: Level, seed: Int = 1) -> Game {
   var game = Game { app: App.new(level, seed), session: ui.Session.new((80, 24)) }
   game.close_rules()
+  game
+}
+
+// This is the smallest window that the game accepts.
+pub fn Game.at_80_by_23(level: Level, seed: Int) -> Game {
+  var game = Game.new(level, seed)
+  _ = game.resize(80, 23)
   game
 }
 
@@ -50,6 +74,10 @@ pub fn Game.wait(edit self, time: Duration) -> Text {
   @frame().text()
 }
 
+pub fn Game.prompt(edit self) -> Text { reader.prompt(@frame()) }
+
+pub fn Game.notice(edit self) -> Text { reader.notice(@frame()) }
+
 pub fn Game.wait_for_reply(edit self) {
   lines = @app.round.history.size
   while @app.round.history.size == lines {
@@ -57,15 +85,31 @@ pub fn Game.wait_for_reply(edit self) {
   }
 }
 
-// Says something careful if it can, and waits for the replies.
-pub fn Game.take_turn(edit self) {
-  remark = @app.round.remarks(:careful).first() else @app.round.remarks(:heedless)[0]
-  index = @app.level.party.remarks(:player).find(remark) else panic("it isn't on the menu")
-  _ = @press("{index + 1}")
-  while @app.round.is_computers_turn() { @wait_for_reply() }
+// Makes the remark that has this key, waits for the replies, and returns the prompt after them.
+pub fn Game.take_turn(edit self, key: Str) -> Text {
+  _ = @press(key)
+  for name in ["Twin", "Cousin"][..@app.level.party.people().size - 1] {
+    expect @prompt() == "{name} is thinking…"
+    @wait_for_reply()
+  }
+
+  @prompt()
 }
 
-pub fn Game.real_gift(self) -> Gift { @app.round.name_gift(@app.round.shelf[0]).gift }
+// If no remark is careful, this makes a heedless one.
+pub fn Game.take_careful_turn(edit self) {
+  remark = @app.round.remarks(:careful).first() else @app.round.remarks(:heedless)[0]
+  index = @app.level.party.remarks(:player).find(remark) else panic("it isn't on the menu")
+  _ = @take_turn("{index + 1}")
+}
+
+// Returns what the hint says.
+pub fn Game.take_hint(edit self) -> Text {
+  _ = @press("hh")
+  @notice()
+}
+
+pub fn Game.real_gift(self) -> Gift { real_gift(@app.round) }
 
 pub fn Game.candidates(self) -> List<Gift> {
   @app.round.talk.clues.candidates(@app.round.player_detail())
@@ -77,7 +121,12 @@ pub fn Game.name(edit self, name: Str) -> Text {
   @wait(1s)
 }
 
+pub fn Game.expect_win(edit self, name: Str, stars: Str) {
+  screen = @press("\r{name}\r")
+  expect screen.contains("Yes, it's the {name}!") and screen.contains(stars)
+}
+
 pub fn Game.win(edit self) -> Text {
-  while @candidates().size > 1 { @take_turn() }
+  while @candidates().size > 1 { @take_careful_turn() }
   @name(@candidates()[0].item.name)
 }

@@ -1,24 +1,18 @@
 // An Enter that's doubled or held doesn't skip the verdict and the replay.
 import random { Rng }
-import ./driver { Game, right }
+import ./driver { Game, dont_know, right }
 
 const wrong = "No, it isn't the vase. It's the kite."
 const new_shelf = "Turn 1 of 3"
 
-fn start() -> Game {
-  var game = Game.new(:cousin_visits, 3)
-  _ = game.resize(80, 23)
-  game
-}
-
 test "a doubled Enter does nothing, then or later" {
-  var game = start()
+  var game = Game.at_80_by_23(:cousin_visits, 3)
   expect game.press("\rvase\r\r").contains(wrong) and game.wait(2s).contains(wrong)
   expect game.press("\r").contains(new_shelf)
 }
 
 test "nor does one that's held" {
-  var game = start()
+  var game = Game.at_80_by_23(:cousin_visits, 3)
   _ = game.press("\rvase\r")
   _ = game.wait(450ms)
   for _ in 0..=60 {
@@ -30,18 +24,14 @@ test "nor does one that's held" {
 }
 
 test "a win stays too, and other keys work at once" {
-  var game = start()
-  for _ in 0..2 {
-    _ = game.press("1")
-    for _ in 0..2 { game.wait_for_reply() }
-  }
-
+  var game = Game.at_80_by_23(:cousin_visits, 3)
+  for _ in 0..2 { _ = game.take_turn(dont_know) }
   expect game.press("\rkite\r\r").contains("Yes, it's the kite!")
   expect game.press(right).contains("after line 1 of 6")
 }
 
 test "a doubled Enter that closes the rules doesn't leave the replay behind them" {
-  var game = start()
+  var game = Game.at_80_by_23(:cousin_visits, 3)
   _ = game.press("\rvase\r?")
   expect game.wait(2s).contains("How to play") and game.press("\r\r").contains(wrong)
 }
@@ -85,7 +75,7 @@ fn fidget(take game: Game, edit rng: Rng) {
 
 test "Enter leaves the replay exactly when both waits are over" {
   set_time_limit(120s)
-  var game = start(), rng = random.new(0)
+  var game = Game.at_80_by_23(:cousin_visits, 3), rng = random.new(0)
   _ = game.press("\rvase\r")
   for _ in 0..150 { fidget(game, edit rng) }
 }

@@ -1,5 +1,7 @@
 import ./dealer { Level }
-import ./driver { Game, down, escape, left, page_down, page_up, right, up, wheel_up }
+import ./driver {
+  Game, dont_know, down, escape, know, left, page_down, page_up, right, up, wheel_up,
+}
 import ./reader
 
 test "the twin answers after a pause, and can't be interrupted" {
@@ -51,7 +53,7 @@ test "once the gift is shown, no key leads back to the same shelf" {
 
 test "every gift and every remark fits on 80 by 24, to the last turn" {
   var game = Game.new(each(Level.all), each(0..3))
-  while not game.app.round.talk.is_over() { game.take_turn() }
+  while not game.app.round.talk.is_over() { game.take_careful_turn() }
   screen = game.press("")
   expect game.app.round.shelf.all(gift => screen.contains(gift.item.name))
   expect screen.contains("No turns left") and not screen.contains("…")
@@ -62,7 +64,7 @@ test "a guided round crosses gifts out and says why, and the others leave that t
   screen = guided.press("1")
   expect screen.contains("jigsaw ×1") and screen.contains("× jigsaw")
   expect screen.contains("Line 1: Out goes each gift that was the only one left of its color.")
-  unguided.take_turn()
+  unguided.take_careful_turn()
   expect not unguided.press("").contains("×")
 }
 
@@ -82,7 +84,7 @@ test "a hint rubs out a wrong mark" {
 
 test "a hint says when to name the gift" {
   var game = Game.new(:first_words)
-  while game.candidates().size > 1 { game.take_turn() }
+  while game.candidates().size > 1 { game.take_careful_turn() }
   expect game.press("hh").contains("Name it!")
 }
 
@@ -119,8 +121,7 @@ test "the replay stops at both ends" {
 
 test "on a short screen, Down and Up scroll to everyone's deductions" {
   // Few shelves have so many gifts in one wrapping that the deductions don't fit.
-  var game = Game.new(:whole_shop, 758)
-  game.session.resize((80, 23))
+  var game = Game.at_80_by_23(:whole_shop, 758)
   (top, bottom) = ("You, knowing purple:", "││ vase")
   first = game.press("\rclock\r")
   expect first.contains(top) and not first.contains(bottom)
@@ -179,21 +180,16 @@ test "eight deductions finish the game" {
 
 test "Page Up brings back the first line of a long conversation" {
   var game = Game.new(:whole_shop)
-  while not game.app.round.talk.is_over() { game.take_turn() }
+  while not game.app.round.talk.is_over() { game.take_careful_turn() }
   to_replay_end = "\r{game.candidates()[0].item.name}\r{right.repeat(12)}"
   expect not game.press(each("", "\r", to_replay_end)).contains(" 1 You")
   expect game.press(page_up.repeat(5)).contains(" 1 You")
 }
 
-fn say_and_listen(edit game: Game, key: Str) {
-  _ = game.press(key)
-  while game.app.round.is_computers_turn() { game.wait_for_reply() }
-}
-
 // This is round 4's third turn, with more lines than fit, scrolled back to the first.
 fn scrolled_back() -> Game {
   var game = Game.new(:cousin_visits, 3)
-  for _ in 0..2 { say_and_listen(edit game, "1") }
+  for _ in 0..2 { _ = game.take_turn(dont_know) }
   expect not game.press("").contains(" 1 You") and game.press(page_up).contains(" 1 You")
   game
 }
@@ -215,7 +211,7 @@ test "the conversation returns to its end when anybody speaks" {
 
 test "the conversation returns to its end when the replay moves a step, and not when it can't" {
   var game = scrolled_back()
-  say_and_listen(edit game, "2")
+  _ = game.take_turn(know)
   expect game.press("\rkite\r{right.repeat(7)}").contains("after line 7 of 9")
   for (key, number) in [(right, 8), (left, 7), (right, 8), ("{left}{right}", 8), (right, 9)] {
     expect game.press(page_up).contains(" 1 You")

@@ -241,7 +241,7 @@ test "while anybody is thinking, h says to wait and does nothing else, even if y
     above_notice = game.press(" ").lines()[..21].join("\n")
     for _ in 0..3 {
       expect game.press("h").starts_with(above_notice)
-      expect reader.notice(game.frame()) == "Wait for the answer."
+      expect game.notice() == "Wait for the answer."
     }
   })
 }
@@ -252,7 +252,7 @@ test "at any other time, a hint's marks and advice are what the visitor could ha
   var played = Game.new(each(Level.all), seed)
   _ = talk(edit played, :careless, seed, (edit game, visitor) => {
     if visitor.heard.size % visitor.people.size != 0 { return }
-    prompt = reader.prompt(game.frame())
+    prompt = game.prompt()
     screen = game.press(" hh")
     frame = game.frame()
     kept = reader.shelf(frame).filter(drawn => drawn.tag.is_empty())

@@ -66,7 +66,7 @@ test "every screen gives way, and comes back as it was" {
 
 test "the scrolling and the name's cursor outlast a small window" {
   var game = Game.new(:cousin_visits, 3)
-  while not game.app.round.talk.is_over() { game.take_turn() }
+  while not game.app.round.talk.is_over() { game.take_careful_turn() }
   end = game.press("\rkte{left}{left}")
   scrolled = game.press(page_up)
   expect scrolled != end
@@ -80,9 +80,8 @@ test "the scrolling and the name's cursor outlast a small window" {
 
 test "the replay keeps its place to the row, whatever the wheel does meanwhile" {
   set_time_limit(120s)
-  var game = Game.new(:whole_shop, 758)
-  _ = game.resize(80, 23)
-  while not game.app.round.talk.is_over() { game.take_turn() }
+  var game = Game.at_80_by_23(:whole_shop, 758)
+  while not game.app.round.talk.is_over() { game.take_careful_turn() }
   for keys in ["\rclock\r{down}", right.repeat(12), wheel_up, wheel_up, page_up] {
     before = game.press("")
     moved = game.press(keys)
@@ -105,6 +104,6 @@ test "a window that's large enough shows the whole shelf and every remark, on ev
       expect reader.menu(game.frame()).size == if game.app.level.number() < 4 { 6 } else { 8 }
     }
 
-    game.take_turn()
+    game.take_careful_turn()
   }
 }
