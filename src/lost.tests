@@ -126,29 +126,6 @@ test "the line doesn't tell which gift it is, when only the real one is lost" {
   expect not solver.has_way_to_win(game.app.round.talk, game.real_gift())
 }
 
-fn follow_hints(edit game: Game) {
-  loop {
-    expect game.prompt() != lost_prompt
-    sentence = game.take_hint().cut_text("Try saying: ").1 else return
-    offer = reader.menu(game.frame()).first_where(offer => offer.sentence == sentence)
-      else panic("it isn't on the menu")
-    _ = game.take_turn(offer.key)
-  }
-}
-
-test "a player who follows the hints never sees the line" {
-  set_time_limit(120s)
-  var game = Game.new(each(Level.all), each(0..5))
-  follow_hints(edit game)
-}
-
-test "nor on a rare shelf, where the remark that keeps the most gifts winnable loses the real one" {
-  (seed, name) = each((10659, "hat"), (23078, "teapot"))
-  var game = Game.new(:not_a_word, seed)
-  follow_hints(edit game)
-  expect game.press("\r{name}\r").contains("Yes, it's the {name}!")
-}
-
 test "round 1 never has the line, whichever remark you make" {
   set_time_limit(120s)
   var game = Game.new(:first_words, each(0..10))

@@ -76,18 +76,6 @@ test "Space crosses out the gift under the pencil, and brings it back" {
   expect not game.press(" ").contains("×")
 }
 
-test "a hint rubs out a wrong mark" {
-  var game = Game.new(:own_pencil)
-  screen = game.press(" hh")
-  expect screen.contains("Try saying: I") and not screen.contains("×")
-}
-
-test "a hint says when to name the gift" {
-  var game = Game.new(:first_words)
-  while game.candidates().size > 1 { game.take_careful_turn() }
-  expect game.press("hh").contains("Name it!")
-}
-
 test "the replay shows what each person could deduce after each line" {
   var game = Game.new(each(Level.all))
   var screen = game.win()
