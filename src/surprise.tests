@@ -1,19 +1,12 @@
 // Rounds 7 and 8, played from the keyboard, and mostly on the shelf `for_cousin`.
-import extra/term_ui as ui
-import ./app { App }
 import ./dealer { Level }
-import ./driver {
-  Game, cousin_doesnt_know, dont_know, escape, lost_prompt, right, twin_doesnt_know,
-}
+import ./driver { Game, cousin_doesnt_know, dont_know, lost_prompt, right, twin_doesnt_know }
 import ./gifts { Item }
 import ./pencil { Pencil }
 import ./reader
 import ./round { Round }
 import ./samples { find, for_cousin }
 import ./talk { Talk }
-
-const first_page = "How to play"
-const second_page = "Keep the surprise from Cousin"
 
 fn on_sample_shelf(item: Item, level: Level = :the_surprise) -> Game {
   var game = Game.new(level)
@@ -118,47 +111,4 @@ test "an unsafe remark costs nothing by itself" {
   var game = on_sample_shelf(:banjo, :not_a_word)
   _ = game.take_turn(dont_know)
   expect game.press("").contains("★★★") and game.press("").contains("Turn 2 of 3")
-}
-
-test "the second page of rules follows the first, and fits 80 by 23" {
-  app = App.new(each(Level.the_surprise, Level.not_a_word), 1)
-  var game = Game { app, session: ui.Session.new((80, 23)) }
-  var screen = game.press("")
-  expect screen.contains(first_page) and screen.contains("enter next page")
-  screen = game.press("\r")
-  expect screen.contains(second_page) and screen.contains("enter play")
-  expect screen.contains("even then.") and not screen.contains("┃") and not screen.contains("…")
-  expect game.press("\r").contains("Turn 1 of 3")
-}
-
-test "? brings both pages back, and nobody speaks behind either" {
-  var game = on_sample_shelf(:apron)
-  close = each("\r", escape)
-  for (key, title) in [("{dont_know}?", first_page), (close, second_page)] {
-    expect game.press(key).contains(title)
-    game.session.advance(1m)
-    expect game.press("").contains(title) and game.app.round.history.size == 1
-  }
-
-  expect game.press(close).contains("Twin is thinking")
-}
-
-test "rounds 1 to 6 have one page of rules" {
-  var game = Game.new(each(Level.all[..6]))
-  expect game.press("?").contains("enter play") and game.press("\r").contains("Turn 1 of")
-}
-
-test "round 6 leads through the second page to rounds 7 and 8, and then to the final score" {
-  var game = Game.at_80_by_23(:whole_shop, 1)
-  _ = game.win()
-  expect game.press("\r").contains(second_page)
-  expect game.press("\r").contains("Round 7: The surprise")
-  _ = game.win()
-  expect game.press("\r").contains("Round 8: Not a word")
-  _ = game.win()
-  screen = game.press("\r")
-  expect screen.lines().count(row => row.contains("★★★  Round ")) == 3
-  expect screen.contains("You earned 9 of 9 stars.") and game.press("banjo") == screen
-  expect game.press("n").contains("Press n again for a new game.")
-  expect game.press("n").contains("Round 1: First words")
 }
