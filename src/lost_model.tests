@@ -1,42 +1,24 @@
 // Plays out every conversation on a shelf, and has the slow model say when the round is lost.
-import random
-import ./dealer { Level, deal }
-import ./model { Model }
-import ./round { Round }
+import ./dealer { Level }
+import ./walk { every_point_of_deal }
 
-fn check_every_talk(take round: Round, take model: Model, was_told: Bool) {
-  while round.is_computers_turn() {
-    model.lines.push(model.reply(round.talk.speaker))
-    round.hear_reply()
-    expect round.history.last()?.line == model.lines.last()
-  }
-
-  if was_told { expect round.name_gift(model.real).verdict is not :deduced }
-  if round.talk.is_over() { return }
-  has_hope = model.winnable(round.turn_limit) > 0
-  expect round.is_plainly_lost == (was_told or not has_hope)
-  for line in model.truths(:player) {
-    var next = copy round
-    next.say(line.remark)
-    check_every_talk(next, model.after(line), round.is_plainly_lost)
-  }
-}
-
-fn check_shelf(level: Level, seed: Int) {
-  var rng = random.new(seed)
-  dealt = deal(level, edit rng)
-  for real in dealt.talk.clues.candidates(dealt.player_detail()) {
-    model = Model { party: level.party, shelf: dealt.shelf, real }
-    check_every_talk(Round.new(dealt.talk, real), model, false)
+fn check_when_called_lost(level: Level, seed: Int) {
+  for point in every_point_of_deal(level, seed, until: :talk_is_over) {
+    (round, model) = (point.round, point.model)
+    if point.was_called_lost { expect round.name_gift(model.real).verdict is not :deduced }
+    expect round.talk.is_over() == point.is_last
+    if point.is_last { continue }
+    has_hope = model.winnable(round.turn_limit) > 0
+    expect round.is_plainly_lost == (point.was_called_lost or not has_hope)
   }
 }
 
 test "a round is called lost from the first turn on which no gift of your color can be won" {
   set_time_limit(120s)
-  check_shelf(each(Level.all), each(0..3))
+  check_when_called_lost(each(Level.all), each(0..3))
 }
 
-test "the same goes for some rare shelves" {
+test "a round is called lost on the right turn on rare shelves, where other gifts or replies win" {
   set_time_limit(120s)
   (level, seed) = each(
     // The real gift is lost while another can be won.
@@ -48,5 +30,5 @@ test "the same goes for some rare shelves" {
     // After the round is lost, a reply opens a way to win with another gift.
     (Level.not_a_word, 4017),
   )
-  check_shelf(level, seed)
+  check_when_called_lost(level, seed)
 }

@@ -16,6 +16,8 @@ pub fn Model.after(self, line: Line) -> Model { Model { ..self, lines: @lines + 
 
 pub fn Model.left(self) -> List<Gift> { listen(@shelf, @lines) }
 
+pub fn Model.is_over(self, turn_limit: Size) -> Bool { @lines.size == turn_limit * @people().size }
+
 pub fn Model.player_knows(self) -> Bool { look_alikes(@left(), @real, :player).size == 1 }
 
 // Lists the true remarks, in the computer's order of preference.
@@ -64,8 +66,8 @@ pub fn Model.verdict(self) -> Verdict {
 // Tries naming the gift after every line of every way to go on.
 fn Model.can_win(self, turn_limit: Size) -> Bool {
   if @verdict() is :deduced { return true }
+  if @is_over(turn_limit) { return false }
   people = @people()
-  if @lines.size == turn_limit * people.size { return false }
   speaker = people[@lines.size % people.size]
   options = if speaker is :player { @truths(:player) } else { [@reply(speaker)] }
   options.any(line => @after(line).can_win(turn_limit))
