@@ -5,13 +5,13 @@ import ./driver { Game, dont_know, right }
 const wrong = "No, it isn't the vase. It's the kite."
 const new_shelf = "Turn 1 of 3"
 
-test "a doubled Enter does nothing, then or later" {
+test "a doubled Enter doesn't leave the replay, then or later" {
   var game = Game.at_80_by_23(:cousin_visits, 3)
   expect game.press("\rvase\r\r").contains(wrong) and game.wait(2s).contains(wrong)
   expect game.press("\r").contains(new_shelf)
 }
 
-test "nor does one that's held" {
+test "an Enter that's held doesn't leave the replay" {
   var game = Game.at_80_by_23(:cousin_visits, 3)
   _ = game.press("\rvase\r")
   _ = game.wait(450ms)
@@ -23,7 +23,7 @@ test "nor does one that's held" {
   expect game.wait(500ms).contains(wrong) and game.press("\r").contains(new_shelf)
 }
 
-test "a win stays too, and other keys work at once" {
+test "a doubled Enter doesn't skip a winning verdict, and the replay's other keys work at once" {
   var game = Game.at_80_by_23(:cousin_visits, 3)
   for _ in 0..2 { _ = game.take_turn(dont_know) }
   expect game.press("\rkite\r\r").contains("Yes, it's the kite!")

@@ -33,7 +33,7 @@ test "a wasted turn loses the round, and each later turn says so" {
   expect game.press("\rkite\r").contains("A lucky guess! It's the kite")
 }
 
-test "the name box, a question and a refusal take the line's place, and a hint repeats it" {
+test "the name box, a question and a refusal replace the lost prompt, and a hint repeats it" {
   var game = after_wasted_turn()
   for (keys, shown) in [
     ("\r", "Which gift is it?"),
@@ -51,7 +51,7 @@ test "the name box, a question and a refusal take the line's place, and a hint r
   expect game.take_turn(dont_know) == lost_prompt
 }
 
-test "neither the replay nor the next shelf has the line" {
+test "the lost prompt isn't shown in the replay or on the next shelf" {
   var game = after_wasted_turn()
   for keys in ["\rkite\r", right, right, right] {
     _ = game.press(keys)
@@ -63,7 +63,7 @@ test "neither the replay nor the next shelf has the line" {
   expect game.prompt() == usual_prompt
 }
 
-test "the same shelf is won if no turn is wasted" {
+test "a shelf that a wasted turn loses is won if no turn is wasted" {
   var game = start_with_color(:cousin_visits, 3, :red)
   for _ in 0..2 { expect game.take_turn(dont_know) == usual_prompt }
   game.expect_win("kite", "★★★")
@@ -97,13 +97,13 @@ test "a way to win needn't be careful, or rule anything out" {
   game.expect_win("oboe", "★★★")
 }
 
-test "the round is lost once that way is missed" {
+test "a round is called lost once its only way to win is missed" {
   var game = start_with_color(:the_surprise, 25, :yellow)
   expect game.take_turn(dont_know) == usual_prompt
   expect game.take_turn(dont_know) == lost_prompt
 }
 
-test "round 8 has the line but no cross or warning, and the pencil still works" {
+test "a lost round 8 says so with no cross or warning, and the pencil still works" {
   var game = start_with_color(:not_a_word, 1, :red)
   expect game.take_turn(dont_know) == lost_prompt
   expect not game.press("").contains("×") and not game.press("").contains("would know")
@@ -111,14 +111,14 @@ test "round 8 has the line but no cross or warning, and the pencil still works" 
     and game.prompt() == lost_prompt
 }
 
-test "the line comes back, even if a reply leaves a way to win with a gift that isn't the real one" {
+test "a round stays called lost, even if a reply opens a way to win with another gift" {
   var game = Game.new(:the_surprise, 1166)
   for _ in 0..2 { expect game.take_turn(dont_know) == lost_prompt }
   expect not solver.is_hopeless(game.app.round.talk, game.app.round.player_detail())
   expect game.press("hh").contains(lost_prompt)
 }
 
-test "the line doesn't tell which gift it is, when only the real one is lost" {
+test "a round isn't called lost when only the real gift is, since that would give it away" {
   (level, seed, key) =
     each((Level.cousin_visits, 37, dont_know), (Level.the_surprise, 19, cousin_doesnt_know))
   var game = Game.new(level, seed)
@@ -126,7 +126,7 @@ test "the line doesn't tell which gift it is, when only the real one is lost" {
   expect not solver.has_way_to_win(game.app.round.talk, game.real_gift())
 }
 
-test "round 1 never has the line, whichever remark you make" {
+test "round 1 is never called lost, whichever remark you make" {
   set_time_limit(120s)
   var game = Game.new(:first_words, each(0..10))
   _ = game.press("{each(1..=6)}")

@@ -6,7 +6,7 @@ const asks_to_quit = "Press q again to quit."
 const asks_for_hint = "Press h again for a hint."
 const asks_for_game = "Press n again for a new game."
 
-test "no name confirms anything, even straight after another" {
+test "no gift's name answers a question, even straight after another" {
   for first in Item.all {
     for second in Item.all {
       var question = Question.new()
@@ -49,7 +49,7 @@ test "a hint can still be had after typing watch" {
   expect game.press("h").contains("Try saying")
 }
 
-test "any other key withdraws the question, and does what it always does" {
+test "any key but its own withdraws a question, and does what it always does" {
   var asked = Game.new(:own_pencil), plain = Game.new(:own_pencil)
   key = each("q", "h")
   _ = asked.press(key)
@@ -140,7 +140,7 @@ test "in the name box, q and h are letters" {
   expect game.app.phase == :naming("qqhh") and not game.session.has_quit()
 }
 
-test "Ctrl-C doesn't ask" {
+test "Ctrl-C quits without asking" {
   var game = Game.new(:first_words)
   _ = game.press(each("", "q", "h", "?", "\r") + "\x03")
   expect game.session.has_quit()

@@ -132,7 +132,7 @@ test "a gift that no line can settle stays hidden to the end" {
   expect worlds.games.size == 2 and worlds.round().talk.is_over()
 }
 
-test "no keys tell two such gifts apart" (
+test "no keys tell apart two gifts that the talk hasn't" (
   level: Level,
   seed: u8,
   is_tall: Bool,

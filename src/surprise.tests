@@ -88,7 +88,7 @@ test "the screen doesn't tell whether the cousin knows, and then the round is lo
   expect game.press("\rbanjo\r").contains("It's the banjo, but Cousin has known since line 4.")
 }
 
-test "a guess is judged as ever, even if the cousin knows" {
+test "a guess at a surprise is lucky or wrong, even if the cousin knows" {
   (name, verdict) = each(
     ("apron", "A lucky guess! It's the apron, but you couldn't know that yet."),
     ("banjo", "No, it isn't the banjo. It's the apron."),

@@ -246,7 +246,7 @@ test "while anybody is thinking, h says to wait and does nothing else, even if y
   })
 }
 
-test "at any other time, a hint's marks and advice are what the visitor could have worked out" {
+test "when nobody is thinking, a hint's marks and words are what the visitor could have worked out" {
   set_time_limit(120s)
   seed = each(0..4)
   var played = Game.new(each(Level.all), seed)

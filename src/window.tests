@@ -37,7 +37,7 @@ test "the twin waits while the window is too small" {
   expect game.press("").contains("2 Twin   I knew you didn't know.")
 }
 
-test "every screen gives way, and comes back as it was" {
+test "every screen gives way to a small window, and comes back as it was" {
   var game = Game.new(:whole_shop)
   match each("rules", "second page", "marks", "name", "replay", "finale") {
     "rules" => _ = game.press("?")
@@ -78,7 +78,7 @@ test "the scrolling and the name's cursor outlast a small window" {
   expect game.app.phase == :naming("kite")
 }
 
-test "the replay keeps its place to the row, whatever the wheel does meanwhile" {
+test "the replay keeps its place through a small window, whatever the wheel does meanwhile" {
   set_time_limit(120s)
   var game = Game.at_80_by_23(:whole_shop, 758)
   while not game.app.round.talk.is_over() { game.take_careful_turn() }
