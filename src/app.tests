@@ -1,5 +1,6 @@
 // The course of a round, played from the keyboard: speaking, naming the gift and moving on.
-import ./driver { Game }
+import ./driver { Game, dont_know, escape, know, usual_prompt }
+import ./reader
 
 test "the twin answers after a pause, and can't be interrupted" {
   var game = Game.new(:first_words)
@@ -15,6 +16,43 @@ test "a remark that's refused doesn't use up the turn" {
   expect game.press("2").contains("That isn't true")
   expect game.press("3").contains("only say that straight after")
   expect game.app.round.history.is_empty()
+}
+
+test "a remark out of turn costs nothing, while Twin thinks or after the last turn" {
+  var game = Game.at_80_by_23(:cousin_visits, 3)
+  _ = game.press("{dont_know}{know}")
+  expect game.notice() == "It isn't your turn to speak."
+  for _ in 0..2 { game.wait_for_reply() }
+  for key in [dont_know, know] { _ = game.take_turn(key) }
+  expect game.press(dont_know).contains("No turns left")
+  expect game.notice() == "It isn't your turn to speak."
+  game.expect_win("kite", "★★★")
+}
+
+test "a notice gives way when somebody speaks, and when the name box opens or closes" {
+  var game = Game.at_80_by_23(:cousin_visits, 3)
+  _ = game.press("{dont_know}h")
+  expect game.notice() == "Wait for the answer."
+  game.wait_for_reply()
+  expect game.prompt() == "Cousin is thinking…"
+  game.wait_for_reply()
+  expect game.press(know).contains("That isn't true")
+  expect not game.press("\r").contains("That isn't true") and game.prompt() == "Which gift is it?"
+  _ = game.press("kit\r")
+  expect game.notice() == "No gift on the shelf has that name."
+  expect not game.press(escape).contains("No gift") and game.prompt() == usual_prompt
+}
+
+test "the name box holds Twin up, who starts to think again once it's closed and emptied" {
+  var game = Game.at_80_by_23(:cousin_visits, 3)
+  expect game.press("{dont_know}\rki").contains("││ ki ")
+  _ = game.wait(5s)
+  expect reader.conversation(game.frame()).size == 1
+  _ = game.press(escape)
+  expect game.wait(1s).contains("Twin is thinking…")
+  expect game.wait(500ms).contains("2 Twin   I knew you didn't know.")
+  _ = game.press("\r")
+  expect game.app.phase == :naming("")
 }
 
 test "a misspelled name costs nothing, and typing one can't quit or speak" {

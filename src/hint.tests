@@ -58,6 +58,13 @@ test "of safe remarks that keep as many gifts winnable, a hint takes one that ru
   game.expect_win("kite", "★★☆")
 }
 
+test "of remarks that keep as many gifts winnable, a hint puts safety before ruling a gift out" {
+  // "I don't know." keeps as many, and rules a gift out, but it's unsafe.
+  var game = on_turn_2(:not_a_word, 1263, dont_know)
+  expect game.take_hint()
+    == "Your marks are now up to date. Try saying: I'm sure Cousin doesn't know."
+}
+
 test "a hint looks for a win even if nothing is safe, and says that first" {
   var game = on_turn_2(:the_surprise, 54, twin_doesnt_know)
   expect game.take_hint() == "Nothing is safe now. Try saying: I'm sure Twin doesn't know."

@@ -1,4 +1,4 @@
-import ./driver { Game }
+import ./driver { Game, down, right }
 import ./gifts { Item }
 import ./samples { cheryl, find }
 
@@ -24,4 +24,15 @@ test "Space crosses out the gift under the pencil, and brings it back" {
   gift = game.app.pencil.at
   expect gift.color != game.app.round.shelf[0].color and screen.contains("{gift.item.name} ×")
   expect not game.press(" ").contains("×")
+}
+
+test "round 1 has no pencil, and no use for the keys of remarks about Cousin" {
+  var game = Game.at_80_by_23(:first_words, 1)
+  screen = game.press("")
+  expect not screen.contains("space") and not screen.contains("cross out")
+  before = game.frame().runs()
+  for key in [" ", down, right, " ", "7", "8"] {
+    _ = game.press(key)
+    expect game.frame().runs() == before
+  }
 }

@@ -1,6 +1,6 @@
 // The replay that follows a verdict. enter.tests has the wait before leaving it.
 import ./dealer { Level }
-import ./driver { Game, left, right }
+import ./driver { Game, dont_know, left, right }
 import ./reader
 import ./wording
 
@@ -34,6 +34,14 @@ test "the replay shows what each person could deduce after each line" {
 
     screen = game.press(right)
   }
+}
+
+test "a gift that's named while Twin thinks is judged at once, and nobody speaks behind the replay" {
+  var game = Game.at_80_by_23(:cousin_visits, 3)
+  expect game.press("{dont_know}\rkite\r")
+    .contains("A lucky guess! It's the kite, but you couldn't know that yet.")
+  _ = game.wait(5s)
+  expect game.press(right.repeat(2)).contains("after line 1 of 1")
 }
 
 test "the replay stops at both ends" {

@@ -1,6 +1,7 @@
 import ./dealer { Level }
-import ./driver { Game, down, right }
+import ./driver { Game, dont_know, down, right }
 import ./reader
+import ./samples { names }
 
 test "each gift is drawn in its color's row and ink, under its price, and with its wrapping" {
   set_time_limit(120s)
@@ -40,5 +41,24 @@ test "the pencil starts on the first gift, whichever is real, and marks just the
     is_marked = cell.gift.item == game.app.pencil.at.item
     expect cell.style.reverse == is_marked and cell.style.strike == is_marked
     expect cell.tag == if is_marked { "×" } else { "" }
+  }
+}
+
+fn highlighted(edit game: Game) -> Text {
+  names(reader.shelf(game.frame()).filter(drawn => drawn.style.reverse).map(drawn => drawn.gift))
+}
+
+test "just the gifts that the latest line ruled out are highlighted, in play and in the replay" {
+  var game = Game.at_80_by_23(:cousin_visits, 3)
+  after_each_line = ["robot", "vase apron puppet", "scarf"]
+  for index, gifts in after_each_line {
+    if index == 0 { _ = game.press(dont_know) } else { game.wait_for_reply() }
+    expect highlighted(edit game) == gifts
+  }
+
+  expect game.press("\rkite\r").contains("at the start") and highlighted(edit game) == ""
+  for gifts in after_each_line {
+    _ = game.press(right)
+    expect highlighted(edit game) == gifts
   }
 }
