@@ -6,7 +6,7 @@ import ./hint
 import ./logic { Remark }
 import ./pencil { Pencil }
 import ./question { Question }
-import ./round { Refusal, Reveal, Round }
+import ./round { Outcome, Refusal, Round }
 import ./wording
 
 pub const max_stars = 3
@@ -16,7 +16,7 @@ pub data Score { level: Level, gift: Gift, stars: Size }
 pub type Phase =
   | talking
   | naming(typed: Text)
-  | replay(ending: Reveal, lines_shown: Size)
+  | replay(outcome: Outcome, lines_shown: Size)
   | finished
 
 // Only a level that's a surprise has the second page of rules.
@@ -58,7 +58,7 @@ pub fn App.next_rules_page(self) -> RulesPage? {
 
 // Returns what this round is still worth.
 pub fn App.stars(self) -> Size {
-  if @phase is :replay(ending, _) and ending.verdict is not :deduced { return 0 }
+  if @phase is :replay(outcome, _) and outcome.verdict is not :deduced { return 0 }
   max_stars - [@took_hint, @tried_untruth].count(slip => slip)
 }
 
@@ -101,14 +101,14 @@ pub fn App.take_hint(edit self) {
   }
 
   given = hint.suggest(@round)
-  @notice = wording.advice(@level.party, given)
+  @notice = wording.hint_text(@level.party, given)
   if given is :listen { return }
   @took_hint = true
   @pencil.crossed = @round.shelf.filter(gift => not @round.talk.clues.possible.has(gift))
   if not @level.is_guided { @notice = "Your marks are now up to date. {@notice}" }
 }
 
-pub fn App.enter(edit self, take phase: Phase) {
+pub fn App.set_phase(edit self, take phase: Phase) {
   @notice.clear()
   @phase = phase
 }
@@ -118,10 +118,10 @@ pub fn App.name_gift(edit self, typed: Str) {
   // The verdict is on the gift whose whole name was typed, and any other text ends nothing.
   claim identical(@round, old @round)
   claim if @round.shelf.any(gift => gift.item.name == typed.trim().lower_ascii()) {
-    @phase is :replay(ending, _)
-      and ending.named.item.name == typed.trim().lower_ascii()
-      and @round.shelf.has(ending.named)
-      and ending == @round.name_gift(ending.named)
+    @phase is :replay(outcome, _)
+      and outcome.named.item.name == typed.trim().lower_ascii()
+      and @round.shelf.has(outcome.named)
+      and outcome == @round.name_gift(outcome.named)
   } else {
     @phase == old @phase
   }
@@ -132,7 +132,7 @@ pub fn App.name_gift(edit self, typed: Str) {
     return
   }
 
-  @enter(:replay(@round.name_gift(named), 0))
+  @set_phase(:replay(@round.name_gift(named), 0))
 }
 
 // The replay shows the round as it stood after its first few lines.
@@ -151,7 +151,7 @@ pub fn App.may_leave_replay(self) -> Bool { @has_seen_verdict and @recent_enters
 
 // Only a deduction leads on to the next level. Otherwise this one is dealt again.
 pub fn App.move_on(edit self) {
-  claim if (old @phase) is :replay(ending, _) and ending.verdict is :deduced {
+  claim if (old @phase) is :replay(outcome, _) and outcome.verdict is :deduced {
     match (old @level).next() {
       some(level) => @level == level and @phase is :talking
       none => @phase is :finished
@@ -160,19 +160,19 @@ pub fn App.move_on(edit self) {
     @level == old @level and @scores == old @scores and (@phase is :talking or @phase == old @phase)
   }
 
-  :replay(ending, _) = @phase else return
-  if ending.verdict is not :deduced {
+  :replay(outcome, _) = @phase else return
+  if outcome.verdict is not :deduced {
     self = start(@level, @rng, @scores)
     return
   }
 
-  @scores.push(Score { level: @level, gift: ending.gift, stars: @stars() })
+  @scores.push(Score { level: @level, gift: outcome.gift, stars: @stars() })
   match @level.next() {
     some(level) => {
       self = start(level, @rng, @scores)
       if level is :the_surprise { @rules_page = :surprise }
     }
-    none => @enter(:finished)
+    none => @set_phase(:finished)
   }
 }
 

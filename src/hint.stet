@@ -59,7 +59,7 @@ pub fn suggest(round: Round) -> Hint {
   }
 
   claim if result is not :listen | :name_it { (result is :guess) == (round.talk.turns_left == 0) }
-  claim if result is :give_up | :say(_) | :risk(_) { (result is :give_up) == round.is_plainly_lost }
+  claim if result is :give_up | :say(_) | :risk(_) { (result is :give_up) == round.is_called_lost }
 
   claim if result is :say(remark) | :risk(remark) {
     (talk, detail) = (round.talk, round.player_detail())
@@ -82,7 +82,7 @@ pub fn suggest(round: Round) -> Hint {
   if round.is_computers_turn() { return :listen }
   if talk.clues.knows(detail) { return :name_it }
   if talk.is_over() { return :guess }
-  if round.is_plainly_lost { return :give_up }
+  if round.is_called_lost { return :give_up }
   remark = if is_trap(round) { usual_remark(talk, detail) } else { best_remark(talk, detail) }
   if Play.careful.remarks(talk, detail).is_empty() { :risk(remark) } else { :say(remark) }
 }

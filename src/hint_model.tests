@@ -39,7 +39,7 @@ fn check_hint(point: Point) -> Bool {
   }
 
   is_lost = point.was_called_lost or model.winnable(limit) == 0
-  expect point.round.is_plainly_lost == is_lost
+  expect point.round.is_called_lost == is_lost
   (best, usual) = (model.best_line(limit), model.reply(:player))
   expected = if best != usual and is_trap(model, limit) { usual } else { best }
   is_risk = model.party is :surprise and model.safe(:player).is_empty()

@@ -9,7 +9,7 @@ fn check_when_called_lost(level: Level, seed: Int) {
     expect round.talk.is_over() == point.is_last
     if point.is_last { continue }
     has_hope = model.winnable(round.turn_limit) > 0
-    expect round.is_plainly_lost == (point.was_called_lost or not has_hope)
+    expect round.is_called_lost == (point.was_called_lost or not has_hope)
   }
 }
 

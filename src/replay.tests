@@ -16,7 +16,7 @@ test "once the gift is shown, no key leads back to the same shelf" {
 test "the replay shows what each person could deduce after each line" {
   var game = Game.new(each(Level.all))
   var screen = game.win()
-  :replay(ending, _) = game.app.phase else panic("there's no replay")
+  :replay(outcome, _) = game.app.phase else panic("there's no replay")
   expect screen.contains("at the start") and not screen.contains("×")
   round = copy game.app.round
   for lines in 0..=round.history.size {
@@ -26,7 +26,7 @@ test "the replay shows what each person could deduce after each line" {
     }
 
     for person in game.app.level.party.people() {
-      detail = ending.gift.detail(person)
+      detail = outcome.gift.detail(person)
       belief = wording.belief(clues.candidates(detail))
       expect reader.side_text(game.frame())
         .contains("{person.title}, knowing {wording.detail(detail)}: {belief}")

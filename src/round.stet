@@ -14,7 +14,7 @@ pub type Round {
   pub readonly talk: Talk,
   pub readonly history: List<Spoken>,
   // On some turn of the player's, no gift of their color had a way to win.
-  pub readonly is_plainly_lost: Bool = false,
+  pub readonly is_called_lost: Bool = false,
   secret: Gift,
 }
   // Each line was judged against the shelf and the lines before it, and the replay shows the same.
@@ -50,7 +50,7 @@ pub type Round {
   claim @talk.turns_left == @turn_limit - @history.size / lines_per_turn(@talk.party)
   claim if @talk.is_over() { @talk.speaker is :player }
   // A round that's called lost has no way to win, however the talk has gone on since.
-  claim if @is_plainly_lost and keeps_to_menu(@history, @talk.party) {
+  claim if @is_called_lost and keeps_to_menu(@history, @talk.party) {
     not can_be_won(@talk, @secret)
   }
 
@@ -81,12 +81,14 @@ pub type Refusal = out_of_turn | nothing_to_answer | untrue
 
 // A spoiled surprise has the number of the first line after which the cousin knew.
 pub type Verdict = deduced | spoiled(Size) | lucky | wrong
-pub data Reveal { verdict: Verdict, named: Gift, gift: Gift }
+
+// What the player is told once they name a gift. `gift` is the real one.
+pub data Outcome { verdict: Verdict, named: Gift, gift: Gift }
 
 pub fn Round.new(opening: Talk, secret: Gift) -> Round {
   require opening.clues.possible.has(secret)
   require opening.clues.admission is none and opening.speaker is :player
-  claim not result.is_plainly_lost
+  claim not result.is_called_lost
 
   Round {
     shelf: opening.clues.possible,
@@ -226,7 +228,7 @@ pub fn Round.say(edit self, remark: Remark) {
     @follows(old self) and @history.last()?.line.remark == remark
   }
 
-  claim @is_plainly_lost == old @is_plainly_lost
+  claim @is_called_lost == old @is_called_lost
   claim if (old self).is_on_track(:careful) and (old self).remarks(:careful).has(remark) {
     @is_on_track(:careful) or (old self).must_be_named()
   }
@@ -265,8 +267,8 @@ pub fn Round.hear_reply(edit self) {
 
   // The round is called lost once a turn of the player's begins with no way to win for any gift of
   // their color, and that's never taken back.
-  claim @is_plainly_lost
-    == (old @is_plainly_lost
+  claim @is_called_lost
+    == (old @is_called_lost
       or (@is_players_turn() and every gift in @talk.clues.possible {
         if gift.color == @secret.color { not can_be_won(@talk, gift) }
       }))
@@ -275,8 +277,8 @@ pub fn Round.hear_reply(edit self) {
 
   // A lost round stays lost, though a later search might not say so. A reply that wouldn't have
   // been chosen for some other gift can still be true of it, and open a way to win with that one.
-  if @is_players_turn() and not @is_plainly_lost {
-    @is_plainly_lost = is_hopeless(@talk, @player_detail())
+  if @is_players_turn() and not @is_called_lost {
+    @is_called_lost = is_hopeless(@talk, @player_detail())
   }
 }
 
@@ -311,7 +313,7 @@ fn Round.cousin_known_since(self) -> Size? {
   @history.find_where(spoken => spoken.before.knows(@secret.detail(:cousin))) else @history.size
 }
 
-pub fn Round.name_gift(self, named: Gift) -> Reveal {
+pub fn Round.name_gift(self, named: Gift) -> Outcome {
   claim (result.verdict is :wrong) == (named != @secret)
 
   // Sound reasoning always wins, unless it spoils a surprise, and nothing else does.
@@ -340,7 +342,7 @@ pub fn Round.name_gift(self, named: Gift) -> Reveal {
     :deduced
   }
 
-  Reveal { verdict, named, gift: @secret }
+  Outcome { verdict, named, gift: @secret }
 }
 
 // A surprise is won only while another gift in the same wrapping fits all that was said.
@@ -387,7 +389,7 @@ pub spec fn Round.looks_like(self, other: Round) -> Bool {
     and @turn_limit == other.turn_limit
     and @talk == other.talk
     and @history == other.history
-    and @is_plainly_lost == other.is_plainly_lost
+    and @is_called_lost == other.is_called_lost
     and @secret.color == other.secret.color
 }
 
@@ -431,7 +433,7 @@ pub proof fn on_track_has_safe_remark(round: Round) {
 
 // Once a round has been called lost, no name wins it.
 pub proof fn lost_is_never_won(round: Round, named: Gift) {
-  require round.is_plainly_lost and keeps_to_menu(round.history, round.talk.party)
+  require round.is_called_lost and keeps_to_menu(round.history, round.talk.party)
 
   claim round.name_gift(named).verdict is not :deduced
 }
@@ -440,7 +442,7 @@ pub proof fn lost_is_never_won(round: Round, named: Gift) {
 pub proof fn on_track_is_not_lost(round: Round, play: Play) {
   require round.is_on_track(play) and keeps_to_menu(round.history, round.talk.party)
 
-  claim not round.is_plainly_lost
+  claim not round.is_called_lost
 
   solver.sure_win_is_a_way(round.talk, round.secret, play)
 }

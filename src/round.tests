@@ -14,7 +14,7 @@ test "the right name is luck until the remarks have settled it" {
   expect round.history[1].line == Line { speaker: :twin, remark: :know }
   expect round.name_gift(easel).verdict == :deduced
   drum = find(cheryl(), :drum)
-  expect round.name_gift(drum) == Reveal { verdict: :wrong, named: drum, gift: easel }
+  expect round.name_gift(drum) == Outcome { verdict: :wrong, named: drum, gift: easel }
 }
 
 test "the player can't lie, interrupt, or speak after the last turn" {

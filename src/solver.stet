@@ -35,13 +35,16 @@ pub fn Play.remarks(self, talk: Talk, detail: Detail) -> List<Remark> {
   }
 }
 
-pub spec fn lines_left(talk: Talk) -> Int { 3 * talk.turns_left + 2 - Int(talk.speaker) }
+// This falls with every line and is never negative, which shows that looking ahead comes to an end.
+// It allows three lines to a turn, even if there's no cousin, and takes off the speaker's place in
+// this turn, which is 0, 1 or 2. Adding 2 makes up for that place once no turns are left.
+pub spec fn countdown(talk: Talk) -> Int { 3 * talk.turns_left + 2 - Int(talk.speaker) }
 
 // If this is the real gift, the player knows it by the time the turns run out, whichever remarks
 // they choose in this kind of play. Until then they always have one to make, and at a surprise the
 // cousin doesn't know the gift.
 pub spec fn will_be_won(talk: Talk, gift: Gift, play: Play) -> Bool {
-  decreases lines_left(talk)
+  decreases countdown(talk)
 
   if talk.party is :surprise and would_know(talk.clues.possible, gift.detail(:cousin)) {
     return false
@@ -88,7 +91,7 @@ pub fn is_solvable(talk: Talk, gift: Gift, play: Play) -> Bool {
 // If this is the real gift, some true remarks of the player's, or none, lead to a moment when they
 // know it and, at a surprise, the cousin doesn't.
 pub spec fn can_be_won(talk: Talk, gift: Gift) -> Bool {
-  decreases lines_left(talk)
+  decreases countdown(talk)
 
   if talk.party is :surprise and would_know(talk.clues.possible, gift.detail(:cousin)) {
     return false
@@ -152,7 +155,7 @@ pub proof fn knowledge_lasts(talk: Talk, remark: Remark, gift: Gift) {
 // A shelf that forgives careless play can be solved by careful play too.
 pub proof fn care_does_no_harm(talk: Talk, gift: Gift) {
   require talk.party is not :surprise
-  decreases lines_left(talk)
+  decreases countdown(talk)
   claim if will_be_won(talk, gift, :careless) { will_be_won(talk, gift, :careful) }
 
   if not talk.is_over() {
@@ -168,7 +171,7 @@ pub proof fn care_does_no_harm(talk: Talk, gift: Gift) {
 
 // Play that's sure to win is a way to win.
 pub proof fn sure_win_is_a_way(talk: Talk, gift: Gift, play: Play) {
-  decreases lines_left(talk)
+  decreases countdown(talk)
   claim if will_be_won(talk, gift, play) { can_be_won(talk, gift) }
 
   if talk.is_over() or would_know(talk.clues.possible, gift.detail(:player)) { return }

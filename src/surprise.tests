@@ -79,7 +79,7 @@ test "the screen doesn't tell whether the cousin knows, and then the round is lo
   expect next_reply(edit game) == next_reply(edit spoiled)
     and game.frame().runs() == spoiled.frame().runs()
   expect next_reply(edit game) == "3 Cousin I knew Twin didn't know. × lamp, mug"
-  expect game.app.round.is_plainly_lost and game.app.round.remarks(:careful).is_empty()
+  expect game.app.round.is_called_lost and game.app.round.remarks(:careful).is_empty()
   expect game.take_hint() == lost_prompt
   expect line_after(edit game, dont_know)
     == "4 You I don't know. × kite ! Cousin would know: apron, banjo"

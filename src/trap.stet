@@ -7,13 +7,13 @@ import ./gifts { Gift }
 import ./hint { best_remark, suggest, usual_remark }
 import ./logic { Remark }
 import ./round { Round, on_track_is_not_lost }
-import ./solver { is_hopeless, lines_left, sure_win_is_a_way }
+import ./solver { countdown, is_hopeless, sure_win_is_a_way }
 import ./talk { Talk, choose_remark }
 
 // If this is the real gift, a player who makes the best remark until they know it will be told that
 // the round is lost.
 spec fn will_be_called_lost(talk: Talk, gift: Gift) -> Bool {
-  decreases lines_left(talk)
+  decreases countdown(talk)
 
   if talk.is_over() { return false }
   detail = gift.detail(talk.speaker)
@@ -65,7 +65,7 @@ spec fn has_left_usual_play(round: Round) -> Bool {
 // either is still playing carefully, or left careful play at a point where there was no trap.
 pub spec fn is_on_course(round: Round) -> Bool {
   gift = round.real_gift()
-  not round.is_plainly_lost
+  not round.is_called_lost
     and if went_as_usual(round, gift) {
       round.is_on_track(:careful) and not (round.talk.speaker is :twin and round.must_be_named())
     } else {
@@ -108,7 +108,7 @@ pub fn reply_stays_on_course(round: Round) -> ProofOnly<Bool> {
   next.hear_reply()
   prove went_as_usual(next, round.real_gift()) == went_as_usual(round, round.real_gift())
   prove if not will_be_called_lost(round.talk, round.real_gift()) {
-    not will_be_called_lost(next.talk, round.real_gift()) and not next.is_plainly_lost
+    not will_be_called_lost(next.talk, round.real_gift()) and not next.is_called_lost
   }
 
   proof sure_win_is_a_way(next.talk, round.real_gift(), :careful)

@@ -7,7 +7,7 @@ import ./logic { Line }
 import ./pages
 import ./pencil { Direction }
 import ./question { Request }
-import ./round { Reveal, Round }
+import ./round { Outcome, Round }
 import ./shelf_view { Mark }
 import ./wording
 
@@ -138,9 +138,9 @@ fn current_screen(edit app: App) {
     match app.phase {
       :talking => round_screen(edit app, (edit state) => remark_menu(edit state))
       :naming(_) => round_screen(edit app, (edit state) => name_input(edit state))
-      :replay(ending, _) => {
-        round_screen(edit app, (edit state) => replay_panel(state, ending))
-        replay_keys(edit app, ending)
+      :replay(outcome, _) => {
+        round_screen(edit app, (edit state) => replay_panel(state, outcome))
+        replay_keys(edit app, outcome)
       }
       :finished => {
         pages.finale(app.scores)
@@ -164,7 +164,7 @@ fn footer(app: App) {
   ui.row(() => {
     ui.label(" ")
 
-    // These two pages have no row of advice to ask in.
+    // These two pages have no bottom rows to ask in.
     if (app.is_reading_rules() or app.phase is :finished)
         and app.question.pending is some(request) {
       return ask(app, request)
@@ -188,7 +188,7 @@ fn round_screen(edit app: App, side_panel: fn(edit App)) {
       side_panel(edit app)
     })
 
-    ui.column(height: :fixed(2), padding: (1, 0), () => advice(app))
+    ui.column(height: :fixed(2), padding: (1, 0), () => bottom_rows(app))
   })
 }
 
@@ -200,9 +200,9 @@ fn header(app: App) {
     ui.label(pages.stars(app.stars()), style: Style { color: :yellow })
   })
 
-  if app.phase is :replay(ending, _) {
-    style = Style { color: if ending.verdict is :deduced { :green } else { :yellow }, bold: true }
-    return ui.label(" {wording.verdict(ending)}", style: style)
+  if app.phase is :replay(outcome, _) {
+    style = Style { color: if outcome.verdict is :deduced { :green } else { :yellow }, bold: true }
+    return ui.label(" {wording.verdict(outcome)}", style: style)
   }
 
   cousin = if app.level.party.has_cousin { " Cousin knows its wrapping ●▲■♥" } else { "" }
@@ -241,7 +241,7 @@ fn mark(app: App, gift: Gift) -> Mark {
     return Mark { is_out: true, is_highlighted: number == app.lines_shown(), tag: "×{number}" }
   }
 
-  Mark { tag: if app.phase is :replay(ending, _) and gift == ending.gift { "✓" } else { "" } }
+  Mark { tag: if app.phase is :replay(outcome, _) and gift == outcome.gift { "✓" } else { "" } }
 }
 
 fn conversation(app: App) {
@@ -312,7 +312,7 @@ fn remark_menu(edit app: App) {
     }
   })
 
-  if ui.is_pressed(:enter, help: "name the gift") { app.enter(:naming("")) }
+  if ui.is_pressed(:enter, help: "name the gift") { app.set_phase(:naming("")) }
   if not app.level.is_guided { pencil_keys(edit app) }
 
   // While somebody is thinking a hint costs nothing, so there's nothing to ask.
@@ -334,10 +334,10 @@ fn name_input(edit app: App) {
     }
   })
 
-  if ui.is_pressed(:escape, help: "go back") { app.enter(:talking) }
+  if ui.is_pressed(:escape, help: "go back") { app.set_phase(:talking) }
 }
 
-fn replay_panel(app: App, ending: Reveal) {
+fn replay_panel(app: App, outcome: Outcome) {
   lines = app.lines_shown()
   moment = if lines == 0 {
     "at the start"
@@ -347,16 +347,16 @@ fn replay_panel(app: App, ending: Reveal) {
 
   ui.panel("Replay: {moment}", width: :fixed(side_width), padding: (1, 0), () => {
     // With the focus, this would take Page Up and Page Down from the conversation.
-    ui.scroll("beliefs", takes_focus: false, () => beliefs(app.round, lines, ending.gift))
+    ui.scroll("beliefs", takes_focus: false, () => beliefs(app.round, lines, outcome.gift))
   })
 }
 
-fn replay_keys(edit app: App, ending: Reveal) {
+fn replay_keys(edit app: App, outcome: Outcome) {
   if ui.is_pressed(:up) { ui.scroll_by("beliefs", -1) }
   if ui.is_pressed(:down) { ui.scroll_by("beliefs", 1) }
   if ui.is_pressed(:left, help: "back") { app.step_replay(-1) }
   if ui.is_pressed(:right, help: "forward") { app.step_replay(1) }
-  next = if ending.verdict is :deduced { "go on" } else { "try a new shelf" }
+  next = if outcome.verdict is :deduced { "go on" } else { "try a new shelf" }
   if ui.is_pressed(:enter, help: next) and app.may_leave_replay() { app.move_on() }
 }
 
@@ -383,7 +383,7 @@ fn ask(app: App, request: Request) {
   ui.label(text, style: alert)
 }
 
-fn advice(app: App) {
+fn bottom_rows(app: App) {
   if app.question.pending is some(request) {
     ui.label(commentary(app))
     return ask(app, request)
@@ -415,7 +415,7 @@ fn prompt(app: App) -> Text {
     :finished => panic("the finale has no prompt")
     :talking if talk.is_over() => "The shop is closing. Press Enter to name the gift."
     :talking if app.round.is_computers_turn() => "{talk.speaker.title} is thinking…"
-    :talking if app.round.is_plainly_lost => wording.lost_line
+    :talking if app.round.is_called_lost => wording.lost_line
     :talking => "Press a number to say something true, or Enter if you can name the gift."
   }
 }

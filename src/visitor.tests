@@ -257,18 +257,18 @@ test "when nobody is thinking, a hint's marks and words are what the visitor cou
     frame = game.frame()
     kept = reader.shelf(frame).filter(drawn => drawn.tag.is_empty())
     expect kept.map(drawn => drawn.gift) == visitor.left()
-    advice = reader.notice(frame).trim_prefix("Your marks are now up to date. ")
+    hint = reader.notice(frame).trim_prefix("Your marks are now up to date. ")
     if visitor.candidates().size == 1 {
-      expect advice == "Only one gift of your color is left. Name it!"
+      expect hint == "Only one gift of your color is left. Name it!"
     } else if screen.contains("No turns left") {
-      expect advice == "The talk didn't settle it, so you'll have to guess."
+      expect hint == "The talk didn't settle it, so you'll have to guess."
     } else if prompt.starts_with("This round can't be won now.") {
-      expect advice == prompt
+      expect hint == prompt
     } else {
       (party, real) = (game.app.level.party, visitor.candidates()[0])
       model = Model { party, shelf: visitor.shelf, real, lines: visitor.heard }
       is_risk = visitor.is_surprise and model.safe(:player).is_empty()
-      (preface, some(sentence)) = advice.cut_text("Try saying: ") else panic("it has no remark")
+      (preface, some(sentence)) = hint.cut_text("Try saying: ") else panic("it has no remark")
       expect preface == if is_risk { "Nothing is safe now. " } else { "" }
       expect visitor.understand(:player, sentence) == model.best_line(game.app.level.turns)
     }

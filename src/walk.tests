@@ -52,7 +52,7 @@ fn points_from(
   for line in lines {
     var next = copy round
     next.say(line.remark)
-    points.append(points_from(next, model.after(line), round.is_plainly_lost, until, options))
+    points.append(points_from(next, model.after(line), round.is_called_lost, until, options))
   }
 
   points

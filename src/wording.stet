@@ -2,7 +2,7 @@
 import ./gifts { Detail, Gift, Person }
 import ./hint { Hint }
 import ./logic { Line }
-import ./round { Reveal, Round }
+import ./round { Outcome, Round }
 import ./talk { Party }
 
 pub const lost_line = "This round can't be won now. Press Enter to name a gift and see the replay."
@@ -75,23 +75,23 @@ pub fn belief(candidates: [Gift]) -> Text {
   "{names(candidates[..candidates.size - 1])} or {last.item.name}"
 }
 
-pub fn verdict(ending: Reveal) -> Text {
-  name = ending.gift.item.name
-  match ending.verdict {
+pub fn verdict(outcome: Outcome) -> Text {
+  name = outcome.gift.item.name
+  match outcome.verdict {
     :deduced => "Yes, it's the {name}!"
     :spoiled(number) => "It's the {name}, but Cousin has known since line {number}."
     :lucky => "A lucky guess! It's the {name}, but you couldn't know that yet."
-    :wrong => "No, it isn't the {ending.named.item.name}. It's the {name}."
+    :wrong => "No, it isn't the {outcome.named.item.name}. It's the {name}."
   }
 }
 
-pub fn advice(party: Party, given: Hint) -> Text {
+pub fn hint_text(party: Party, given: Hint) -> Text {
   match given {
     :name_it => "Only one gift of your color is left. Name it!"
     :guess => "The talk didn't settle it, so you'll have to guess."
     :listen => "Wait for the answer."
     :give_up => lost_line
     :say(remark) => "Try saying: {sentence(party, Line { speaker: :player, remark })}"
-    :risk(remark) => "Nothing is safe now. {advice(party, :say(remark))}"
+    :risk(remark) => "Nothing is safe now. {hint_text(party, :say(remark))}"
   }
 }

@@ -35,7 +35,7 @@ test "every sentence means the remark that it stands for" {
 test "a hint's remark is worded for the player to say" {
   party = each(Party.all)
   remark = each(party.remarks(:player))
-  text = advice(party, :say(remark))
+  text = hint_text(party, :say(remark))
   expect english.meaning(party.people(), :player, text.trim_prefix("Try saying: ")) == remark
 }
 
@@ -60,4 +60,4 @@ expect reason(Line { speaker: :twin, remark: :doesnt_know(:cousin) })
 expect belief(cheryl()[..1]) == "it's the apron!"
 expect belief(cheryl()[..3]) == "apron, atlas or banjo"
 expect detail(:price(:ten)) == "$10"
-expect advice(:surprise, :risk(:dont_know)) == "Nothing is safe now. Try saying: I don't know."
+expect hint_text(:surprise, :risk(:dont_know)) == "Nothing is safe now. Try saying: I don't know."
