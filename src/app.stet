@@ -6,7 +6,7 @@ import ./hint
 import ./logic { Remark }
 import ./pencil { Pencil }
 import ./question { Question }
-import ./round { Outcome, Refusal, Round }
+import ./round { Outcome, Round }
 import ./wording
 
 pub const max_stars = 3
@@ -62,12 +62,6 @@ pub fn App.stars(self) -> Size {
   max_stars - [@took_hint, @tried_untruth].count(slip => slip)
 }
 
-table explain(refusal: Refusal) -> Str {
-  :out_of_turn       => "It isn't your turn to speak."
-  :nothing_to_answer => "You can only say that straight after an \"I don't know\"."
-  :untrue            => "That isn't true, and nobody in this family lies. Look at your row again."
-}
-
 pub fn App.say(edit self, remark: Remark) {
   // The remark is spoken unless the round refuses it.
   claim if (old @round).refusal(remark) is none {
@@ -79,7 +73,7 @@ pub fn App.say(edit self, remark: Remark) {
 
   @notice.clear()
   @round.say(remark) catch refusal {
-    @notice = explain(refusal)
+    @notice = wording.explain(refusal)
     if refusal is :untrue { @tried_untruth = true }
   }
 }
@@ -105,7 +99,7 @@ pub fn App.take_hint(edit self) {
   if given is :listen { return }
   @took_hint = true
   @pencil.crossed = @round.shelf.filter(gift => not @round.talk.clues.possible.has(gift))
-  if not @level.is_guided { @notice = "Your marks are now up to date. {@notice}" }
+  if not @level.is_guided { @notice = "{wording.marks_corrected} {@notice}" }
 }
 
 pub fn App.set_phase(edit self, take phase: Phase) {
@@ -128,7 +122,7 @@ pub fn App.name_gift(edit self, typed: Str) {
 
   name = typed.trim().lower_ascii()
   named = @round.shelf.first_where(gift => gift.item.name == name) else {
-    @notice = "No gift on the shelf has that name."
+    @notice = wording.unknown_name
     return
   }
 

@@ -205,18 +205,17 @@ fn header(app: App) {
     return ui.label(" {wording.verdict(outcome)}", style: style)
   }
 
-  cousin = if app.level.party.has_cousin { " Cousin knows its wrapping ●▲■♥" } else { "" }
   ui.styled_text(
     [
-      Run { text: " You know it's {wording.detail(app.round.player_detail())}.", style: bold },
-      Run { text: " Twin knows its price.{cousin}" },
+      Run { text: " {wording.what_you_know(app.round.player_detail())}", style: bold },
+      Run { text: " {wording.what_others_know(app.level.party)}" },
     ],
     wraps: false,
   )
 
   // These shelves have a color fewer than round 6's, which leaves room for the row.
   if app.level.party is :surprise {
-    ui.label(" The gift is a surprise: Cousin mustn't find out!", style: Style { color: :yellow })
+    ui.label(" {wording.surprise_reminder}", style: Style { color: :yellow })
   }
 }
 
@@ -247,7 +246,7 @@ fn mark(app: App, gift: Gift) -> Mark {
 fn conversation(app: App) {
   round = app.round
   ui.panel("The conversation", width: :fill, () => {
-    if app.lines_shown() == 0 { return ui.label(" Nobody has spoken yet.", style: dim) }
+    if app.lines_shown() == 0 { return ui.label(" {wording.nobody_has_spoken}", style: dim) }
 
     // A list with a new name starts at its end, so each line and each replay step comes into sight.
     name = "{app.lines_shown()} lines"
@@ -279,7 +278,7 @@ fn warning(exposed: [Gift]) {
   if exposed.is_empty() { return }
   ui.row(() => {
     ui.label("! ", style: alert, align: :right, width: :fixed(5))
-    ui.text("Cousin would know: {wording.names(exposed)}", style: alert, width: :fill)
+    ui.text(wording.warning(exposed), style: alert, width: :fill)
   })
 }
 
@@ -327,7 +326,7 @@ fn remark_menu(edit app: App) {
 
 fn name_input(edit app: App) {
   ui.panel("Name the gift", width: :fixed(side_width), gap: 1, padding: (1, 0), () => {
-    ui.text("You get one try. Type its name and press Enter.")
+    ui.text(wording.how_to_name)
     if edit app.phase is :naming(typed)
         and ui.text_input("name", edit typed, placeholder: "its name") {
       app.name_gift(copy typed)
@@ -373,14 +372,7 @@ fn beliefs(round: Round, lines: Size, gift: Gift) {
 }
 
 fn ask(app: App, request: Request) {
-  text = match request {
-    :quit => "Press q again to quit."
-    :hint if app.took_hint => "Press h again for a hint."
-    :hint => "Press h again for a hint. It costs a star."
-    :new_game => "Press n again for a new game."
-  }
-
-  ui.label(text, style: alert)
+  ui.label(wording.question_text(request, app.took_hint), style: alert)
 }
 
 fn bottom_rows(app: App) {
@@ -395,27 +387,16 @@ fn bottom_rows(app: App) {
 }
 
 fn commentary(app: App) -> Text {
-  if not app.shows_deductions() {
-    return "This time the crossing out is up to you: use the arrows and Space."
-  }
-
+  if not app.shows_deductions() { return wording.pencil_commentary }
   if app.lines_shown() > 0 { return wording.effect(app.round, app.lines_shown()) }
-  if app.phase is :replay(_, _) {
-    return "Here is what everyone could deduce, one line at a time."
-  }
-
-  "In this round, gifts are crossed out for you as the talk rules them out."
+  if app.phase is :replay(_, _) { wording.replay_commentary } else { wording.guided_commentary }
 }
 
 fn prompt(app: App) -> Text {
-  talk = app.round.talk
   match app.phase {
-    :replay(_, _) => "Step through the replay with ← and →."
-    :naming(_) => "Which gift is it?"
+    :replay(_, _) => wording.replay_prompt
+    :naming(_) => wording.naming_prompt
     :finished => panic("the finale has no prompt")
-    :talking if talk.is_over() => "The shop is closing. Press Enter to name the gift."
-    :talking if app.round.is_computers_turn() => "{talk.speaker.title} is thinking…"
-    :talking if app.round.is_called_lost => wording.lost_line
-    :talking => "Press a number to say something true, or Enter if you can name the gift."
+    :talking => wording.talking_prompt(app.round)
   }
 }
