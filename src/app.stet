@@ -83,22 +83,33 @@ pub fn App.hear_reply(edit self) {
   @round.hear_reply()
 }
 
-// A hint also corrects the player's pencil marks.
-pub fn App.take_hint(edit self) {
-  // While somebody is thinking, it only leaves a notice.
+// While somebody is thinking there's no hint to give, so this asks nothing and costs nothing.
+// Otherwise it asks first, since a hint costs a star.
+pub fn App.ask_for_hint(edit self) {
   claim if @round.is_computers_turn() {
-    identical(self, App { ..old self, notice: @notice })
-  } else {
+    identical(self, App { ..old self, notice: @notice }) and @notice == wording.wait_for_answer
+  } else if old @question.pending == :hint {
     @took_hint and every gift in @round.shelf {
       @pencil.crossed.has(gift) == not @round.talk.clues.possible.has(gift)
     }
+  } else {
+    identical(self, App { ..old self, question: @question })
   }
 
-  given = hint.suggest(@round)
-  @notice = wording.hint_text(@level.party, given)
-  if given is :listen { return }
+  if @round.is_computers_turn() {
+    @notice = wording.wait_for_answer
+  } else if @question.confirm(:hint) {
+    @take_hint()
+  }
+}
+
+// A hint also corrects the player's pencil marks.
+fn App.take_hint(edit self) {
+  proved require not @round.is_computers_turn()
+
   @took_hint = true
   @pencil.crossed = @round.shelf.filter(gift => not @round.talk.clues.possible.has(gift))
+  @notice = wording.hint_text(@level.party, hint.suggest(@round))
   if not @level.is_guided { @notice = "{wording.marks_corrected} {@notice}" }
 }
 
@@ -181,8 +192,8 @@ pub fn hint_gives_nothing_away(take a: App, take b: App) -> ProofOnly<Bool> {
   proved require a.looks_like(b)
   claim result
 
-  a.take_hint()
-  b.take_hint()
+  a.ask_for_hint()
+  b.ask_for_hint()
   proof_only(a.looks_like(b))
 }
 

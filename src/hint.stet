@@ -7,7 +7,7 @@ import ./talk { Talk, choose_remark, has_safe_remark, rules_something_out, true_
 import ./trap { is_trap }
 
 // A remark is a risk if it's made at a surprise, and nothing is safe.
-pub type Hint = name_it | guess | listen | give_up | say(Remark) | risk(Remark)
+pub type Hint = name_it | guess | give_up | say(Remark) | risk(Remark)
 
 // Counts the gifts of the player's color that have a way to win after this remark of theirs.
 fn winnable_after(talk: Talk, detail: Detail, remark: Remark) -> Int {
@@ -53,12 +53,9 @@ pub fn best_remark(talk: Talk, detail: Detail) -> Remark {
 }
 
 pub fn suggest(round: Round) -> Hint {
-  claim (result is :listen) == round.is_computers_turn()
-  claim if result is not :listen {
-    (result is :name_it) == would_know(round.talk.clues.possible, round.player_detail())
-  }
-
-  claim if result is not :listen | :name_it { (result is :guess) == (round.talk.turns_left == 0) }
+  require not round.is_computers_turn()
+  claim (result is :name_it) == would_know(round.talk.clues.possible, round.player_detail())
+  claim if result is not :name_it { (result is :guess) == (round.talk.turns_left == 0) }
   claim if result is :give_up | :say(_) | :risk(_) { (result is :give_up) == round.is_called_lost }
 
   claim if result is :say(remark) | :risk(remark) {
@@ -79,7 +76,6 @@ pub fn suggest(round: Round) -> Hint {
   }
 
   (talk, detail) = (round.talk, round.player_detail())
-  if round.is_computers_turn() { return :listen }
   if talk.clues.knows(detail) { return :name_it }
   if talk.is_over() { return :guess }
   if round.is_called_lost { return :give_up }

@@ -1,4 +1,5 @@
 // Cases for hints. Most are taken from the keyboard, and hint_model.tests has the general rule.
+import ./app { App }
 import ./dealer { Level }
 import ./driver { Game, cousin_doesnt_know, dont_know, lost_prompt, twin_doesnt_know }
 import ./gifts { Item }
@@ -20,7 +21,9 @@ test "a hint gives a lost round up, but only if a remark is due" {
   var round = on_sample_shelf(:surprise, item)
   round.say(:dont_know)
   round.hear_reply()
-  expect suggest(round) == :listen
+  var thinking = App { ..App.new(:the_surprise, 1), round }
+  thinking.ask_for_hint()
+  expect thinking.notice == "Wait for the answer."
   round.hear_reply()
   expect suggest(round) == expected
 }

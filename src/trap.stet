@@ -82,7 +82,7 @@ pub proof fn starts_on_course(round: Round) {
 }
 
 pub fn hint_stays_on_course(round: Round, remark: Remark) -> ProofOnly<Bool> {
-  proved require is_on_course(round)
+  proved require is_on_course(round) and not round.is_computers_turn()
   proved require suggest(round) == :say(remark) or suggest(round) == :risk(remark)
   claim result
 

@@ -313,15 +313,7 @@ fn remark_menu(edit app: App) {
 
   if ui.is_pressed(:enter, help: "name the gift") { app.set_phase(:naming("")) }
   if not app.level.is_guided { pencil_keys(edit app) }
-
-  // While somebody is thinking a hint costs nothing, so there's nothing to ask.
-  wants_hint = if app.round.is_computers_turn() {
-    is_pressed(:hint)
-  } else {
-    is_pressed_twice(edit app, :hint)
-  }
-
-  if wants_hint { app.take_hint() }
+  if is_pressed(:hint) { app.ask_for_hint() }
 }
 
 fn name_input(edit app: App) {

@@ -23,6 +23,7 @@ pub const surprise_reminder = "The gift is a surprise: Cousin mustn't find out!"
 pub const nobody_has_spoken = "Nobody has spoken yet."
 pub const how_to_name = "You get one try. Type its name and press Enter."
 pub const unknown_name = "No gift on the shelf has that name."
+pub const wait_for_answer = "Wait for the answer."
 pub const marks_corrected = "Your marks are now up to date."
 
 pub fn names(gifts: [Gift]) -> Text { gifts.map(gift => gift.item.name).join(", ") }
@@ -136,7 +137,6 @@ pub fn hint_text(party: Party, given: Hint) -> Text {
   match given {
     :name_it => "Only one gift of your color is left. Name it!"
     :guess => "The talk didn't settle it, so you'll have to guess."
-    :listen => "Wait for the answer."
     :give_up => lost_prompt
     :say(remark) => "Try saying: {sentence(party, Line { speaker: :player, remark })}"
     :risk(remark) => "Nothing is safe now. {hint_text(party, :say(remark))}"
