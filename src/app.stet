@@ -1,6 +1,7 @@
 // The state of the game, and what the player can do to it. It knows nothing about the screen.
 import random { Rng }
 import ./dealer { Level, deal }
+import ./enter_guard { EnterGuard }
 import ./gifts { Gift }
 import ./hint
 import ./logic { Remark }
@@ -31,10 +32,7 @@ pub data App {
   // An answer to the player's last key.
   notice: Text = "",
   question: Question = Question.new(),
-  // The replay has been up for long enough that Enter may leave it.
-  has_seen_verdict: Bool = false,
-  // How many times Enter has been pressed, with no pause between them or since.
-  recent_enters: Int = 0,
+  enter_guard: EnterGuard = EnterGuard.new(),
   took_hint: Bool = false,
   tried_untruth: Bool = false,
   scores: List<Score>,
@@ -150,9 +148,6 @@ pub fn App.step_replay(edit self, lines: Int) {
 }
 
 pub fn App.shows_deductions(self) -> Bool { @level.is_guided or @phase is :replay(_, _) }
-
-// The Enter that asks to leave has already been counted, so a second one means that it's doubled.
-pub fn App.may_leave_replay(self) -> Bool { @has_seen_verdict and @recent_enters == 1 }
 
 // Only a deduction leads on to the next level. Otherwise this one is dealt again.
 pub fn App.move_on(edit self) {

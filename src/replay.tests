@@ -1,4 +1,4 @@
-// The replay that follows a verdict. enter.tests has the wait before leaving it.
+// The replay that follows a verdict. enter_guard.tests has the wait before leaving it.
 import ./dealer { Level }
 import ./driver { Game, dont_know, left, right }
 import ./reader

@@ -14,10 +14,6 @@ import ./wording
 // This pause lets the player see what each line does to the shelf.
 const thinking_time = 1500ms
 
-// Enter can't leave the replay this soon after the verdict, or this soon after another Enter.
-const verdict_time = 1s
-const enter_pause = 250ms
-
 // A question lapses this long after the key that last asked it.
 const question_time = 5s
 
@@ -43,11 +39,8 @@ const alert = Style { color: :yellow, bold: true }
 pub fn show(edit app: App) {
   ui.with_size((columns, rows) => {
     fits = columns >= min_columns and rows >= min_rows
-    count_enters(edit app)
-    if fits {
-      watch_keys(edit app)
-    } else {
-      ui.intercept_keys(event => event is not :key(:char('c'), :ctrl))
+    filter_keys(edit app, fits)
+    if not fits {
       pages.too_small(needed: (min_columns, min_rows), actual: (columns, rows))
     }
 
@@ -56,7 +49,7 @@ pub fn show(edit app: App) {
     // A timer that isn't called is dropped, so each starts again in full once the window fits.
     if fits {
       reply_timer(edit app)
-      enter_timers(edit app)
+      app.enter_guard.run_timers(app.phase is :replay(_, _), (name, delay) => ui.after(name, delay))
       question_timer(edit app)
     }
   })
@@ -67,26 +60,24 @@ fn visible_if(is_visible: Bool, content: fn()) {
   ui.column(height: if is_visible { :fill } else { :fixed(0) }, content)
 }
 
-// The question sees every key, even one with no use, which then goes on as usual.
-fn watch_keys(edit app: App) {
+// Every key comes here before any widget or shortcut gets it. The handler returns true to drop it.
+fn filter_keys(edit app: App, window_fits: Bool) {
   ui.intercept_keys(event => {
+    is_early_enter = event is :key(:enter, _) and app.enter_guard.press()
+    if not window_fits { return event is not :key(:char('c'), :ctrl) }
+
+    // The question sees every key, even one that has no use or is dropped.
     app.question.see_key(if event is :key(:char(letter), :plain) { letter } else { none })
-    false
+    is_early_enter and app.phase is :replay(_, _) and not app.is_reading_rules()
   })
 
   // A key that term_ui has no name for, such as the middle of the keypad, comes only this way.
-  ui.on_event(event => {
-    if event is :unknown(_) { app.question.see_key(none) }
-    false
-  })
-}
-
-// Every Enter counts, since one that's held may have begun on any screen.
-fn count_enters(edit app: App) {
-  ui.intercept_keys(event => {
-    if event is :key(:enter, _) { app.recent_enters += 1 }
-    false
-  })
+  if window_fits {
+    ui.on_event(event => {
+      if event is :unknown(_) { app.question.see_key(none) }
+      false
+    })
+  }
 }
 
 fn is_pressed(request: Request) -> Bool {
@@ -101,16 +92,6 @@ fn reply_timer(edit app: App) {
   if app.is_reading_rules() or app.phase is not :talking { return }
   if app.round.is_computers_turn() and ui.after("reply {app.round.history.size}", thinking_time) {
     app.hear_reply()
-  }
-}
-
-fn enter_timers(edit app: App) {
-  if app.phase is :replay(_, _) and not app.has_seen_verdict and ui.after("verdict", verdict_time) {
-    app.has_seen_verdict = true
-  }
-
-  if app.recent_enters > 0 and ui.after("enter {app.recent_enters}", enter_pause) {
-    app.recent_enters = 0
   }
 }
 
@@ -348,7 +329,7 @@ fn replay_keys(edit app: App, outcome: Outcome) {
   if ui.is_pressed(:left, help: "back") { app.step_replay(-1) }
   if ui.is_pressed(:right, help: "forward") { app.step_replay(1) }
   next = if outcome.verdict is :deduced { "go on" } else { "try a new shelf" }
-  if ui.is_pressed(:enter, help: next) and app.may_leave_replay() { app.move_on() }
+  if ui.is_pressed(:enter, help: next) { app.move_on() }
 }
 
 fn beliefs(round: Round, lines: Size, gift: Gift) {
