@@ -1,34 +1,22 @@
-// What the screen shows, and what each key does.
+// What the screen shows.
 import extra/term_ui as ui
 import extra/tui { Run, Style }
 import ./app { App }
 import ./gifts { Gift }
+import ./keys
 import ./logic { Line }
 import ./pages
-import ./pencil { Direction }
 import ./question { Request }
 import ./round { Outcome, Round }
 import ./shelf_view { Mark }
+import ./timers
 import ./wording
-
-// This pause lets the player see what each line does to the shelf.
-const thinking_time = 1500ms
-
-// A question lapses this long after the key that last asked it.
-const question_time = 5s
 
 const side_width = 35
 
 // The smallest window that shows round 6's whole shelf and every remark.
 const min_columns = 80
 const min_rows = 23
-
-const arrows: [(tui.Key, Direction); 4] = [
-  (:left, :left),
-  (:right, :right),
-  (:up, :up),
-  (:down, :down),
-]
 
 const bold = Style { bold: true }
 const dim = Style { dim: true }
@@ -39,67 +27,24 @@ const alert = Style { color: :yellow, bold: true }
 pub fn show(edit app: App) {
   ui.with_size((columns, rows) => {
     fits = columns >= min_columns and rows >= min_rows
-    filter_keys(edit app, fits)
+    keys.filter(edit app, fits)
     if not fits {
       pages.too_small(needed: (min_columns, min_rows), actual: (columns, rows))
     }
 
-    visible_if(fits, () => current_screen(edit app))
+    visible_if(fits, () => {
+      current_screen(edit app)
+      keys.handle(edit app)
+      footer(app)
+    })
 
-    // A timer that isn't called is dropped, so each starts again in full once the window fits.
-    if fits {
-      reply_timer(edit app)
-      app.enter_guard.run_timers(app.phase is :replay(_, _), (name, delay) => ui.after(name, delay))
-      question_timer(edit app)
-    }
+    if fits { timers.run(edit app) }
   })
 }
 
 // A widget that isn't drawn forgets its cursor and its scrolling, so this draws it with no height.
 fn visible_if(is_visible: Bool, content: fn()) {
   ui.column(height: if is_visible { :fill } else { :fixed(0) }, content)
-}
-
-// Every key comes here before any widget or shortcut gets it. The handler returns true to drop it.
-fn filter_keys(edit app: App, window_fits: Bool) {
-  ui.intercept_keys(event => {
-    is_early_enter = event is :key(:enter, _) and app.enter_guard.press()
-    if not window_fits { return event is not :key(:char('c'), :ctrl) }
-
-    // The question sees every key, even one that has no use or is dropped.
-    app.question.see_key(if event is :key(:char(letter), :plain) { letter } else { none })
-    is_early_enter and app.phase is :replay(_, _) and not app.is_reading_rules()
-  })
-
-  // A key that term_ui has no name for, such as the middle of the keypad, comes only this way.
-  if window_fits {
-    ui.on_event(event => {
-      if event is :unknown(_) { app.question.see_key(none) }
-      false
-    })
-  }
-}
-
-fn is_pressed(request: Request) -> Bool {
-  ui.is_pressed(:char(request.key), help: request.name.replace("_", " "))
-}
-
-fn is_pressed_twice(edit app: App, request: Request) -> Bool {
-  is_pressed(request) and app.question.confirm(request)
-}
-
-fn reply_timer(edit app: App) {
-  if app.is_reading_rules() or app.phase is not :talking { return }
-  if app.round.is_computers_turn() and ui.after("reply {app.round.history.size}", thinking_time) {
-    app.hear_reply()
-  }
-}
-
-fn question_timer(edit app: App) {
-  if app.question.pending is not none
-      and ui.after("question {app.question.times_asked}", question_time) {
-    app.question.lapse()
-  }
 }
 
 fn current_screen(edit app: App) {
@@ -109,36 +54,15 @@ fn current_screen(edit app: App) {
       :surprise => pages.surprise_rules()
     }
 
-    visible_if(false, () => conversation(app))
-    next = app.next_rules_page()
-    if ui.is_pressed(:enter, help: if next is none { "play" } else { "next page" })
-        or ui.is_pressed(:escape) {
-      app.rules_page = next
-    }
-  } else {
-    match app.phase {
-      :talking => round_screen(edit app, (edit state) => remark_menu(edit state))
-      :naming(_) => round_screen(edit app, (edit state) => name_input(edit state))
-      :replay(outcome, _) => {
-        round_screen(edit app, (edit state) => replay_panel(state, outcome))
-        replay_keys(edit app, outcome)
-      }
-      :finished => {
-        pages.finale(app.scores)
-        if is_pressed_twice(edit app, :new_game) { app.play_again() }
-      }
-    }
+    return visible_if(false, () => conversation(app))
   }
 
-  if app.phase is not :naming(_) {
-    if not app.is_reading_rules() and ui.is_pressed(:char('?'), help: "rules") {
-      app.rules_page = :basics
-    }
-
-    if is_pressed_twice(edit app, :quit) { ui.quit() }
+  match app.phase {
+    :talking => round_screen(edit app, (edit state) => remark_menu(state))
+    :naming(_) => round_screen(edit app, (edit state) => name_input(edit state))
+    :replay(outcome, _) => round_screen(edit app, (edit state) => replay_panel(state, outcome))
+    :finished => pages.finale(app.scores)
   }
-
-  footer(app)
 }
 
 fn footer(app: App) {
@@ -263,20 +187,13 @@ fn warning(exposed: [Gift]) {
   })
 }
 
-fn pencil_keys(edit app: App) {
-  if ui.is_pressed(:char(' '), help: "cross out") { app.pencil.toggle() }
-  for (key, direction) in arrows {
-    if ui.is_pressed(key) { app.pencil.move(app.round.shelf, direction) }
-  }
-}
-
-fn remark_menu(edit app: App) {
+fn remark_menu(app: App) {
   talk = app.round.talk
   turn = app.level.turns - talk.turns_left + 1
   title = if talk.is_over() { "No turns left" } else { "Turn {turn} of {app.level.turns}" }
   ui.panel(title, width: :fixed(side_width), () => {
     for index, remark in talk.party.remarks(:player) {
-      key = Char(u8('1' + index))
+      key = keys.remark_key(index)
       is_open = app.round.is_players_turn() and talk.clues.makes_sense(remark)
       ui.styled_text(
         [
@@ -288,13 +205,8 @@ fn remark_menu(edit app: App) {
         ],
         wraps: false,
       )
-      if ui.is_pressed(:char(key)) { app.say(remark) }
     }
   })
-
-  if ui.is_pressed(:enter, help: "name the gift") { app.set_phase(:naming("")) }
-  if not app.level.is_guided { pencil_keys(edit app) }
-  if is_pressed(:hint) { app.ask_for_hint() }
 }
 
 fn name_input(edit app: App) {
@@ -305,8 +217,6 @@ fn name_input(edit app: App) {
       app.name_gift(copy typed)
     }
   })
-
-  if ui.is_pressed(:escape, help: "go back") { app.set_phase(:talking) }
 }
 
 fn replay_panel(app: App, outcome: Outcome) {
@@ -319,17 +229,8 @@ fn replay_panel(app: App, outcome: Outcome) {
 
   ui.panel("Replay: {moment}", width: :fixed(side_width), padding: (1, 0), () => {
     // With the focus, this would take Page Up and Page Down from the conversation.
-    ui.scroll("beliefs", takes_focus: false, () => beliefs(app.round, lines, outcome.gift))
+    ui.scroll(keys.beliefs_panel, takes_focus: false, () => beliefs(app.round, lines, outcome.gift))
   })
-}
-
-fn replay_keys(edit app: App, outcome: Outcome) {
-  if ui.is_pressed(:up) { ui.scroll_by("beliefs", -1) }
-  if ui.is_pressed(:down) { ui.scroll_by("beliefs", 1) }
-  if ui.is_pressed(:left, help: "back") { app.step_replay(-1) }
-  if ui.is_pressed(:right, help: "forward") { app.step_replay(1) }
-  next = if outcome.verdict is :deduced { "go on" } else { "try a new shelf" }
-  if ui.is_pressed(:enter, help: next) { app.move_on() }
 }
 
 fn beliefs(round: Round, lines: Size, gift: Gift) {
