@@ -10,10 +10,11 @@ import ./app { App }
 import ./dealer { Level }
 import ./round { Round }
 import ./view
+import ./round_view
 
 // Round.name_gift returns the real gift. It's reached only by typing a name, which ends the round.
 claim never uses Round.name_gift except [App.name_gift]
-claim never uses App.name_gift except [view.name_input]
+claim never uses App.name_gift except [round_view.name_input]
 
 // Every round that's played comes from the dealer, which has checked that it can be solved.
 claim never uses Round.new except [dealer.deal]
