@@ -3,7 +3,7 @@ import ./gifts { Detail }
 import ./logic { Line, Remark, is_truthful, would_know }
 import ./round { Round }
 import ./solver { Play, can_be_won, has_way_to_win }
-import ./talk { Talk, choose_remark, has_safe_remark, rules_something_out, true_remarks }
+import ./talk { Talk, has_safe_remark, rules_something_out, true_remarks }
 import ./trap { is_trap }
 
 // A remark is a risk if it's made at a surprise, and nothing is safe.
@@ -26,24 +26,15 @@ spec fn wins_most(talk: Talk, detail: Detail, remark: Remark) -> Bool {
   }
 }
 
-// This is the speaker's remark if they choose as the twin does, without looking ahead.
-pub fn usual_remark(talk: Talk, detail: Detail) -> Remark {
-  claim if talk.speaker is :player and not Play.careful.remarks(talk, detail).is_empty() {
-    Play.careful.remarks(talk, detail).has(result)
-  }
-
-  choose_remark(talk.party, talk.clues, talk.speaker, detail)
-}
-
 // Of remarks that are equally good, this takes the first in the menu.
 pub fn best_remark(talk: Talk, detail: Detail) -> Remark {
   require not talk.is_over() and talk.speaker is :player
   claim talk.party.allows(:player, result) and is_truthful(talk.clues, result, detail)
   claim wins_most(talk, detail, result)
-  claim result == usual_remark(talk, detail)
-    or not wins_most(talk, detail, usual_remark(talk, detail))
+  claim result == talk.usual_remark(detail)
+    or not wins_most(talk, detail, talk.usual_remark(detail))
 
-  usual = usual_remark(talk, detail)
+  usual = talk.usual_remark(detail)
   true_remarks(talk.party, talk.clues, :player, detail).max_by(remark => {
     line = Line { speaker: :player, remark }
     is_safe = talk.party is :surprise and talk.clues.exposed_by(line, detail).is_empty()
@@ -60,7 +51,7 @@ pub fn suggest(round: Round) -> Hint {
 
   claim if result is :say(remark) | :risk(remark) {
     (talk, detail) = (round.talk, round.player_detail())
-    usual = usual_remark(talk, detail)
+    usual = talk.usual_remark(detail)
     true_remarks(talk.party, talk.clues, :player, detail).has(remark)
       and if is_trap(round) or wins_most(talk, detail, usual) {
         remark == usual
@@ -79,6 +70,6 @@ pub fn suggest(round: Round) -> Hint {
   if talk.clues.knows(detail) { return :name_it }
   if talk.is_over() { return :guess }
   if round.is_called_lost { return :give_up }
-  remark = if is_trap(round) { usual_remark(talk, detail) } else { best_remark(talk, detail) }
+  remark = if is_trap(round) { talk.usual_remark(detail) } else { best_remark(talk, detail) }
   if Play.careful.remarks(talk, detail).is_empty() { :risk(remark) } else { :say(remark) }
 }

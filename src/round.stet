@@ -3,7 +3,7 @@
 import ./gifts { Detail, Gift, Person }
 import ./logic { Clues, Line, Remark, contradicts, is_safe, is_truthful, would_be_sure, would_know }
 import ./solver { Play, can_be_won, is_hopeless, knowledge_lasts, will_be_won }
-import ./talk { Party, Talk, choose_remark, has_safe_remark, is_discreet }
+import ./talk { Party, Talk, has_safe_remark, is_discreet }
 
 // A line, with what everyone knew when it was spoken.
 pub data Spoken { before: Clues, line: Line }
@@ -273,7 +273,7 @@ pub fn Round.hear_reply(edit self) {
         if gift.color == @secret.color { not can_be_won(@talk, gift) }
       }))
 
-  @record(choose_remark(@talk.party, @talk.clues, @talk.speaker, @secret.detail(@talk.speaker)))
+  @record(@talk.usual_remark(@secret.detail(@talk.speaker)))
 
   // A lost round stays lost, though a later search might not say so. A reply that wouldn't have
   // been chosen for some other gift can still be true of it, and open a way to win with that one.

@@ -35,6 +35,13 @@ pub fn Play.remarks(self, talk: Talk, detail: Detail) -> List<Remark> {
   }
 }
 
+// The player's usual remark is a careful one, if they have any.
+pub proof fn usual_remark_is_careful(talk: Talk, detail: Detail) {
+  require talk.speaker is :player and not Play.careful.remarks(talk, detail).is_empty()
+
+  claim Play.careful.remarks(talk, detail).has(talk.usual_remark(detail))
+}
+
 // This falls with every line and is never negative, which shows that looking ahead comes to an end.
 // It allows three lines to a turn, even if there's no cousin, and takes off the speaker's place in
 // this turn, which is 0, 1 or 2. Adding 2 makes up for that place once no turns are left.
@@ -73,11 +80,7 @@ pub fn is_solvable(talk: Talk, gift: Gift, play: Play) -> Bool {
   if talk.is_over() { return false }
   detail = gift.detail(talk.speaker)
   if talk.speaker is not :player {
-    return is_solvable(
-      talk.after(choose_remark(talk.party, talk.clues, talk.speaker, detail)),
-      gift,
-      play,
-    )
+    return is_solvable(talk.after(talk.usual_remark(detail)), gift, play)
   }
 
   remarks = play.remarks(talk, detail)
@@ -117,8 +120,7 @@ pub fn has_way_to_win(talk: Talk, gift: Gift) -> Bool {
   if talk.is_over() { return false }
   detail = gift.detail(talk.speaker)
   if talk.speaker is not :player {
-    reply = choose_remark(talk.party, talk.clues, talk.speaker, detail)
-    return has_way_to_win(talk.after(reply), gift)
+    return has_way_to_win(talk.after(talk.usual_remark(detail)), gift)
   }
 
   for remark in true_remarks(talk.party, talk.clues, :player, detail) {
@@ -177,8 +179,7 @@ pub proof fn sure_win_is_a_way(talk: Talk, gift: Gift, play: Play) {
   if talk.is_over() or would_know(talk.clues.possible, gift.detail(:player)) { return }
   detail = gift.detail(talk.speaker)
   if talk.speaker is not :player {
-    reply = choose_remark(talk.party, talk.clues, talk.speaker, detail)
-    sure_win_is_a_way(talk.after(reply), gift, play)
+    sure_win_is_a_way(talk.after(talk.usual_remark(detail)), gift, play)
   } else if play.remarks(talk, detail).first() is some(remark) {
     sure_win_is_a_way(talk.after(remark), gift, play)
   }

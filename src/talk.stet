@@ -185,6 +185,12 @@ pub fn Talk.new(party: Party, shelf: [Gift], turns: Size) -> Talk {
 
 pub fn Talk.is_over(self) -> Bool { @turns_left == 0 }
 
+// Returns what the next speaker says if they have this detail, and choose without looking ahead.
+// Twin and Cousin always reply with it, and a hint prefers it.
+pub fn Talk.usual_remark(self, detail: Detail) -> Remark {
+  choose_remark(@party, @clues, @speaker, detail)
+}
+
 pub fn Talk.after(self, remark: Remark) -> Talk {
   require not @is_over()
   claim result.party == @party and result.clues == @clues.after(Line { speaker: @speaker, remark })

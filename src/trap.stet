@@ -4,7 +4,7 @@
 // on a rare shelf it gives up the real gift to keep two of those. That's a trap, and a hint avoids
 // it by keeping to the usual remark, which is sure to win.
 import ./gifts { Gift }
-import ./hint { best_remark, suggest, usual_remark }
+import ./hint { best_remark, suggest }
 import ./logic { Remark }
 import ./round { Round, on_track_is_not_lost }
 import ./solver { countdown, is_hopeless, sure_win_is_a_way }
@@ -18,7 +18,7 @@ spec fn will_be_called_lost(talk: Talk, gift: Gift) -> Bool {
   if talk.is_over() { return false }
   detail = gift.detail(talk.speaker)
   if talk.speaker is not :player {
-    return will_be_called_lost(talk.after(usual_remark(talk, detail)), gift)
+    return will_be_called_lost(talk.after(talk.usual_remark(detail)), gift)
   }
 
   if is_hopeless(talk, detail) { return true }
@@ -31,7 +31,7 @@ fn leads_to_loss(talk: Talk, gift: Gift) -> Bool {
   if talk.is_over() { return false }
   detail = gift.detail(talk.speaker)
   if talk.speaker is not :player {
-    return leads_to_loss(talk.after(usual_remark(talk, detail)), gift)
+    return leads_to_loss(talk.after(talk.usual_remark(detail)), gift)
   }
 
   if is_hopeless(talk, detail) { return true }
@@ -91,7 +91,7 @@ pub fn hint_stays_on_course(round: Round, remark: Remark) -> ProofOnly<Bool> {
   prove next.talk == round.talk.after(remark) and next.real_gift() == round.real_gift()
   prove went_as_usual(next, round.real_gift())
     == (went_as_usual(round, round.real_gift())
-      and remark == usual_remark(round.talk, round.player_detail()))
+      and remark == round.talk.usual_remark(round.player_detail()))
   prove if is_trap(round) { went_as_usual(round, round.real_gift()) }
   prove if went_as_usual(next, round.real_gift()) { next.is_on_track(:careful) }
   prove round.talk.clues.candidates(round.player_detail()).has(round.real_gift())
