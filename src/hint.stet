@@ -1,47 +1,14 @@
-// Advice for a player who is stuck. It goes by their detail and the talk, and can't see the gift.
-import ./gifts { Detail }
-import ./logic { Line, Remark, is_truthful, would_know }
-import ./round { Round }
-import ./solver { Play, can_be_won, has_way_to_win }
-import ./talk { Talk, has_safe_remark, rules_something_out, true_remarks }
-import ./trap { is_trap }
+// Chooses a hint for a player who is stuck. It goes by their detail and the talk, and can't see the
+// gift. Its remark is the best one, from ranking.stet, except at a trap, from trap.stet.
+import ./logic { Remark, would_know }
+import ./ranking { best_remark, wins_most }
+import ./round { Round, on_track_is_not_lost }
+import ./solver { Play, sure_win_is_a_way }
+import ./talk { choose_remark, has_safe_remark, true_remarks }
+import ./trap { is_trap, went_as_usual, will_be_called_lost }
 
 // A remark is a risk if it's made at a surprise, and nothing is safe.
 pub type Hint = name_it | guess | give_up | say(Remark) | risk(Remark)
-
-// Counts the gifts of the player's color that have a way to win after this remark of theirs.
-fn winnable_after(talk: Talk, detail: Detail, remark: Remark) -> Int {
-  require not talk.is_over()
-  claim result
-    == talk.clues.possible.count(gift => gift.has(detail) and can_be_won(talk.after(remark), gift))
-
-  heard = talk.after(remark)
-  talk.clues.possible.count(gift => gift.has(detail) and has_way_to_win(heard, gift))
-}
-
-// No true remark leaves more gifts of the player's color winnable than this one does.
-spec fn wins_most(talk: Talk, detail: Detail, remark: Remark) -> Bool {
-  not talk.is_over() and every other in true_remarks(talk.party, talk.clues, :player, detail) {
-    winnable_after(talk, detail, other) <= winnable_after(talk, detail, remark)
-  }
-}
-
-// Of remarks that are equally good, this takes the first in the menu.
-pub fn best_remark(talk: Talk, detail: Detail) -> Remark {
-  require not talk.is_over() and talk.speaker is :player
-  claim talk.party.allows(:player, result) and is_truthful(talk.clues, result, detail)
-  claim wins_most(talk, detail, result)
-  claim result == talk.usual_remark(detail)
-    or not wins_most(talk, detail, talk.usual_remark(detail))
-
-  usual = talk.usual_remark(detail)
-  true_remarks(talk.party, talk.clues, :player, detail).max_by(remark => {
-    line = Line { speaker: :player, remark }
-    is_safe = talk.party is :surprise and talk.clues.exposed_by(line, detail).is_empty()
-    is_informative = rules_something_out(talk.clues, line)
-    (winnable_after(talk, detail, remark), remark == usual, is_safe, is_informative)
-  }) else panic("something is always true")
-}
 
 pub fn suggest(round: Round) -> Hint {
   require not round.is_computers_turn()
@@ -72,4 +39,68 @@ pub fn suggest(round: Round) -> Hint {
   if round.is_called_lost { return :give_up }
   remark = if is_trap(round) { talk.usual_remark(detail) } else { best_remark(talk, detail) }
   if Play.careful.remarks(talk, detail).is_empty() { :risk(remark) } else { :say(remark) }
+}
+
+// The rest of this file proves that following the hints never gets a round called lost.
+
+spec fn has_left_usual_play(round: Round) -> Bool {
+  any spoken in round.history {
+    spoken.line.speaker is :player
+      and spoken.line.remark
+        != choose_remark(round.talk.party, spoken.before, :player, round.player_detail())
+  }
+}
+
+// This holds at the deal, and after each reply and each remark that a hint suggests. The player
+// either is still playing carefully, or left careful play at a point where there was no trap.
+pub spec fn is_on_course(round: Round) -> Bool {
+  gift = round.real_gift()
+  not round.is_called_lost
+    and if went_as_usual(round, gift) {
+      round.is_on_track(:careful) and not (round.talk.speaker is :twin and round.must_be_named())
+    } else {
+      has_left_usual_play(round) and not will_be_called_lost(round.talk, gift)
+    }
+}
+
+// The dealer claims both of these.
+pub proof fn starts_on_course(round: Round) {
+  require round.history.is_empty() and round.is_on_track(:careful)
+  claim is_on_course(round)
+
+  on_track_is_not_lost(round, :careful)
+}
+
+pub fn hint_stays_on_course(round: Round, remark: Remark) -> ProofOnly<Bool> {
+  proved require is_on_course(round) and not round.is_computers_turn()
+  proved require suggest(round) == :say(remark) or suggest(round) == :risk(remark)
+  claim result
+
+  var next = copy round
+  next.say(remark) catch _ { return proof_only(false) }
+  prove next.talk == round.talk.after(remark) and next.real_gift() == round.real_gift()
+  prove went_as_usual(next, round.real_gift())
+    == (went_as_usual(round, round.real_gift())
+      and remark == round.talk.usual_remark(round.player_detail()))
+  prove if is_trap(round) { went_as_usual(round, round.real_gift()) }
+  prove if went_as_usual(next, round.real_gift()) { next.is_on_track(:careful) }
+  prove round.talk.clues.candidates(round.player_detail()).has(round.real_gift())
+  prove if not is_trap(round) { not will_be_called_lost(round.talk, round.real_gift()) }
+  prove if not is_trap(round) { not will_be_called_lost(next.talk, round.real_gift()) }
+  proof_only(is_on_course(next))
+}
+
+pub fn reply_stays_on_course(round: Round) -> ProofOnly<Bool> {
+  proved require is_on_course(round) and round.is_computers_turn()
+  claim result
+
+  var next = copy round
+  next.hear_reply()
+  prove went_as_usual(next, round.real_gift()) == went_as_usual(round, round.real_gift())
+  prove if not will_be_called_lost(round.talk, round.real_gift()) {
+    not will_be_called_lost(next.talk, round.real_gift()) and not next.is_called_lost
+  }
+
+  proof sure_win_is_a_way(next.talk, round.real_gift(), :careful)
+  proof_only(is_on_course(next))
 }

@@ -5,7 +5,7 @@ import ./driver { Game, cousin_doesnt_know, dont_know, lost_prompt, twin_doesnt_
 import ./gifts { Item }
 import ./reader
 import ./samples { find, for_cousin }
-import ./talk { Party }
+import ./talk { Party, Talk }
 
 fn on_sample_shelf(party: Party, item: Item) -> Round {
   Round.new(Talk.new(party, for_cousin(), 3), find(for_cousin(), item))
