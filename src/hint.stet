@@ -3,8 +3,8 @@
 import ./logic { Remark, would_know }
 import ./ranking { best_remark, wins_most }
 import ./round { Round, on_track_is_not_lost }
-import ./solver { Play, sure_win_is_a_way }
-import ./talk { choose_remark, has_safe_remark, true_remarks }
+import ./solver { sure_win_is_a_way }
+import ./talk { choose_remark, has_safe_remark, safe_remarks, true_remarks }
 import ./trap { is_trap, went_as_usual, will_be_called_lost }
 
 // A remark is a risk if it's made at a surprise, and nothing is safe.
@@ -38,7 +38,9 @@ pub fn suggest(round: Round) -> Hint {
   if talk.is_over() { return :guess }
   if round.is_called_lost { return :give_up }
   remark = if is_trap(round) { talk.usual_remark(detail) } else { best_remark(talk, detail) }
-  if Play.careful.remarks(talk, detail).is_empty() { :risk(remark) } else { :say(remark) }
+  is_risk =
+    talk.party is :surprise and safe_remarks(talk.party, talk.clues, :player, detail).is_empty()
+  if is_risk { :risk(remark) } else { :say(remark) }
 }
 
 // The rest of this file proves that following the hints never gets a round called lost.

@@ -121,6 +121,12 @@ pub spec fn has_safe_remark(party: Party, clues: Clues, speaker: Person, detail:
   }
 }
 
+// Lists the remarks that are both true and safe.
+pub fn safe_remarks(party: Party, clues: Clues, speaker: Person, detail: Detail) -> List<Remark> {
+  true_remarks(party, clues, speaker, detail)
+    .filter(remark => clues.exposed_by(Line { speaker, remark }, detail).is_empty())
+}
+
 // A discreet remark is a true, safe one, which rules out a gift unless no such remark can.
 pub spec fn is_discreet(party: Party, clues: Clues, line: Line, detail: Detail) -> Bool {
   is_true_and_safe(party, clues, line, detail)
@@ -141,9 +147,7 @@ pub fn discreet_remarks(
     result.has(remark) == is_discreet(party, clues, Line { speaker, remark }, detail)
   }
 
-  safe = true_remarks(party, clues, speaker, detail)
-    .filter(remark => clues.exposed_by(Line { speaker, remark }, detail).is_empty())
-  prefer_informative(clues, speaker, safe)
+  prefer_informative(clues, speaker, safe_remarks(party, clues, speaker, detail))
 }
 
 // The computer would rather state a fact than speculate. It picks the lowest rank that's useful.
