@@ -95,14 +95,16 @@ fn needs_care(opening: Talk, choices: [Gift]) -> Bool {
 pub fn deal(level: Level, edit rng: Rng) -> Round {
   claim result.talk.party == level.party and result.turn_limit == level.turns
   claim result.history.is_empty() and is_unambiguous(result.shelf)
-  claim result.talk.turns_left == level.turns and result.is_on_track(:careful)
+  claim result.talk.turns_left == level.turns
+
+  // Careful play wins for every gift of the player's color, so the round starts on track.
   claim every gift in result.shelf {
     if gift.has(result.player_detail()) { solver.will_be_won(result.talk, gift, :careful) }
   }
 
   // In round 1 any true remarks will do, whichever gift of the player's color it is.
   claim if level is :first_words {
-    result.is_on_track(:careless) and every gift in result.shelf {
+    every gift in result.shelf {
       if gift.has(result.player_detail()) { solver.will_be_won(result.talk, gift, :careless) }
     }
   }

@@ -3,7 +3,7 @@
 import ./logic { Remark, would_know }
 import ./ranking { best_remark, wins_most }
 import ./round { Round, on_track_is_not_lost }
-import ./solver { sure_win_is_a_way }
+import ./solver { sure_win_is_a_way, will_be_won }
 import ./talk { choose_remark, has_safe_remark, safe_remarks, true_remarks }
 import ./trap { is_trap, went_as_usual, will_be_called_lost }
 
@@ -67,7 +67,11 @@ pub spec fn is_on_course(round: Round) -> Bool {
 
 // The dealer claims both of these.
 pub proof fn starts_on_course(round: Round) {
-  require round.history.is_empty() and round.is_on_track(:careful)
+  require round.history.is_empty()
+  require every gift in round.shelf {
+    if gift.has(round.player_detail()) { will_be_won(round.talk, gift, :careful) }
+  }
+
   claim is_on_course(round)
 
   on_track_is_not_lost(round, :careful)

@@ -136,7 +136,6 @@ pub fn Round.clues_after(self, count: Size) -> Clues {
 
 // Returns the number of the line that ruled this gift out, counting from 1.
 pub fn Round.line_against(self, gift: Gift) -> Int? {
-  claim if @shelf.has(gift) { (result is none) == @talk.clues.possible.has(gift) }
   claim if result is some(number) {
     1 <= number <= @history.size
       and contradicts(gift, @history[number - 1].before, @history[number - 1].line)

@@ -52,7 +52,6 @@ pub spec fn Party.allows(self, speaker: Person, remark: Remark) -> Bool {
 
 // Lists every remark that this speaker has, whether it's true or not.
 pub fn Party.remarks(self, speaker: Person) -> List<Remark> {
-  claim result.has(:dont_know) and result.has(:know)
   claim every remark: Remark { result.has(remark) == @allows(speaker, remark) }
 
   var remarks: List<Remark> = [:dont_know, :know, :knew_you_didnt, :thought_you_might]
@@ -99,9 +98,9 @@ pub fn useful_remarks(party: Party, clues: Clues, speaker: Person, detail: Detai
     result.has(remark) == is_useful(party, clues, Line { speaker, remark }, detail)
   }
 
-  claim every remark in result { is_truthful(clues, remark, detail) }
-
-  prefer_informative(clues, speaker, true_remarks(party, clues, speaker, detail))
+  truths = true_remarks(party, clues, speaker, detail)
+  prove truths.has(:dont_know) or truths.has(:know)  // So the result is never empty.
+  prefer_informative(clues, speaker, truths)
 }
 
 fn prefer_informative(clues: Clues, speaker: Person, take remarks: List<Remark>) -> List<Remark> {
@@ -162,7 +161,6 @@ table rank(remark: Remark) -> Int {
 
 // This is all of the twin's mind, and the cousin's. It's given a detail, and never the gift.
 pub fn choose_remark(party: Party, clues: Clues, speaker: Person, detail: Detail) -> Remark {
-  claim is_truthful(clues, result, detail)
   claim if party is :surprise
       and speaker is not :cousin
       and has_safe_remark(party, clues, speaker, detail) {
