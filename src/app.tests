@@ -62,6 +62,24 @@ test "a misspelled name costs nothing, and typing one can't quit or speak" {
   expect not game.session.has_quit() and game.app.round.history.is_empty()
 }
 
+test "README.md's first round shows what it says at each step" {
+  var game = Game.at_80_by_23(:first_words, 1)
+  screen = game.press("")
+  expect screen.contains("You know it's yellow.")
+  expect screen.lines()[3..8].map(row => row.replace("│", "").words().list().join(" ")) == [
+    "$5 $10 $15 $20",
+    "red atlas apron clock ·",
+    "▸ yellow oboe · · robot",
+    "green jigsaw · · ·",
+    "blue · easel watch lamp",
+  ]
+
+  _ = game.take_turn(dont_know)
+  expect reader.conversation(game.frame()).map(said => "{said.sentence} {said.ruled_out}")
+    == ["I don't know. jigsaw", "I knew you didn't know. atlas, oboe"]
+  game.expect_win("robot", "★★★")
+}
+
 test "a deduction leads to the next round" {
   var game = Game.new(:first_words)
   expect game.win().contains("Yes, it's the")

@@ -47,6 +47,16 @@ test "--round and --seed choose the first shelf" {
   expect Stdout.out.contains("Round 6") and Stdout.out.contains("A lucky guess! It's the robot")
 }
 
+test "the command and keys of README.md's first round lead to its verdict" {
+  run_as_written()
+  Env.arguments = ["--round", "1", "--seed", "1"]
+  Stdin.after(1s, "\r")
+  Stdin.after(2s, "1")
+  Stdin.after(4s, "\rrobot\r")
+  Stdin.after(5s, "qq")
+  expect main() == 0 and Stdout.out.contains("Yes, it's the robot!")
+}
+
 test "a round that doesn't exist is refused" {
   run_as_written()
   Env.arguments = ["--round", each("0", "9")]
