@@ -57,7 +57,7 @@
 - "This round can't be won now." isn't shown while anybody is thinking, after the last turn or in
   the replay.
 - A refusal or a hint stays until another takes its place, somebody speaks, or the name box opens or
-  closes. The name box always opens empty.
+  closes. A question only covers it. The name box always opens empty.
 - In rounds 7 and 8 the header reminds you that Cousin mustn't find out, and the rules have a second
   page. Enter and Escape both lead to it from the first. It appears by itself when round 6 leads to
   7, but not when a round is dealt again.

@@ -52,6 +52,7 @@ pub fn handle(edit app: App) {
     }
   }
 
+  // In the name box, ? and q are letters.
   if app.phase is :naming(_) { return }
   if not app.is_reading_rules() and ui.is_pressed(:char('?'), help: "rules") {
     app.rules_page = :basics

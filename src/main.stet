@@ -9,8 +9,8 @@ import extra/term_ui as ui
 import ./app { App }
 import ./dealer { Level }
 import ./round { Round }
-import ./view
 import ./round_view
+import ./view
 
 // Round.name_gift returns the real gift. It's reached only by typing a name, which ends the round.
 claim never uses Round.name_gift except [App.name_gift]
